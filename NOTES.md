@@ -1,0 +1,31 @@
+# Notes
+
+## Open questions about the spec
+- **When is a member of a group "already present" in a rarefied sample?** We judge that inside each
+  sample that could be drawn, and not once for the whole bed. A sample that holds "some trilobite"
+  but none of the bed's named trilobites gains a species from it, just as it would have if digging
+  had stopped there. Judging by the whole bed would make the answer depend on how much was dug.
+- **Do unidentified specimens make a bed large enough to rank?** We say no. They count toward
+  abundance, but samples are drawn only from specimens that are identified at least to a group.
+- **What if the two halves of a fossil were identified differently?** The more precise name is used
+  if it lies within the other. If they conflict, the fossil counts as the narrowest group that holds
+  both, or as unidentified if there is none, until a specialist identifies it again.
+- **Can a fossil's halves lie in two beds?** We say no, and refuse the pairing as a likely mistake.
+  For a fossil that lies exactly on a contact, log only one half.
+- **How is change in a community measured?** By the share of specimens that have no match in the
+  other bed, once both are scaled to the same size. That is Bray-Curtis dissimilarity on
+  proportions, except that a specimen named only to a group can match any member of that group. So
+  vague names can hide a change, but can't invent one.
+- **Is a merge for everyone?** We say no. It belongs to one researcher's scheme, and applies only to
+  reports that ask for that scheme.
+
+## Rules that must always hold
+1. The two halves of a fossil count as one specimen, and no half belongs to two fossils.
+2. A specimen that's named only to a group adds a species only if no member of that group is there.
+3. A bed doesn't look richer for having been dug more: each is scored by the number of species
+   expected in a sample of the same size.
+4. A bed that's smaller than the comparison sample is never ranked, and every other bed is.
+5. Merging beds loses no specimen or rock, counts none twice, and leaves the field records alone.
+6. Abundance is measured against all the rock that was split, including slabs with no fossils.
+7. Only collectors change the field records, only specialists identify, and nobody else edits a
+   researcher's merges.
