@@ -1,0 +1,15 @@
+// Types for what people send, which several kinds of record share.
+import unicode
+
+// Stray spaces are refused, so that two names which look alike can't stand for different things.
+pub type Name = Text where is_name(it), "must be 1 to 100 characters, with no stray spaces"
+
+pub fn is_name(text: Str) -> Bool {
+  1 <= text.char_count() <= 100
+    and unicode.trim(text) == text
+    and not text.contains("  ")
+    and text.chars.all(char => not char.is_unsafe_to_print())
+}
+
+expect is_name("Marrella splendens") and is_name("Lit à Marrella")
+expect not is_name(each("", " Ottoia", "Ottoia ", "Ottoia  prolifica", "Ott\noia", "x".repeat(101)))
