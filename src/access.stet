@@ -1,49 +1,70 @@
-// Who is calling, and which rows they may reach. A statement takes each table from one of these
-// functions, and the library adds the owner's condition, so a handler can't forget it.
+// Who is calling, and which rows they may reach. The whole team reads everything. To write to a
+// table, a handler has to get it from a function here, by showing the role that it takes.
 
+import error
 import json { Json }
 import keys
 import sql { Row }
 import server/auth
-import server/http { MaybeStaff, SignedIn, Staff }
-import server/row_ids { Id }
+import server/db { Tx }
+import server/http { SignedIn, Staff }
+import server/row_ids
 import server/tables
+import server/verbs
 
-// ## Callers
-// A handler's first parameter is a SignedIn, a Staff or a MaybeStaff. For another check, such as a
-// third role or a customer's own key, give a type a line for `verbs.Caller`
-// (`stet doc ROUTES.own`).
+// ## Signing in
+// The library ranks callers by a number. Only the administrator, who has no account, is staff.
+pub const admin_rank = 1
+const member_rank = 0
+const admin_id: Str = "admin"
 
-// In order of rank, since the library knows a role by its number.
-pub type Role = member | staff
-pub Role is Json
-pub Role is Row
+data TokenOwner is Row { id: Int }
 
-// The first migration adds this account, which is staff.
-const admin_id: Str = "1"
-
-data TokenOwner is Row { id: Int, role: Role }
-
-// The admin's token is a setting. Every other is stored, as its hash.
+// The administrator's token is a setting. Every other is stored, as its hash.
 pub fn sign_in(request: http.SignInRequest, admin_token: keys.Key) -> auth.SignIn<Text> {
   proof = auth.verify_key("ADMIN_TOKEN", request.bearer(), admin_token) catch e {
     return auth.key_unavailable(e)
   }
 
   if proof is not none {
-    return auth.by_proof_lookup(proof, _ => :found(copy admin_id, Int(Role.staff)))
+    return auth.by_proof_lookup(proof, _ => :found(copy admin_id, admin_rank))
   }
 
   auth.by_hash(request.bearer(), hash => {
     owner = Accounts.whole().find_by_token<TokenOwner>("token_hash", hash) else return :unknown
-    :found("{owner.id}", Int(owner.role))
+    :found("{owner.id}", member_rank)
   })
 }
 
-// ## Tables
-// Each has a line that says whose its rows are. Here that's one member's or nobody's. For an
-// organization's, see `stet doc POSTGRES.tables`, and for several parties', `POSTGRES.several`.
+// ## Roles
+// No role includes another, and one person may have several.
+pub type Role = collector | specialist | researcher
+pub Role is Json
+pub Role is Row
 
+data Member is Row { id: Int, roles: List<Role> }
+
+// Returns the caller's account id, or refuses them. Roles are read in the request's own
+// transaction, so one that's taken away stops working at once.
+fn require_role(edit tx: Tx, caller: SignedIn<Text>, role: Role) -> Int {
+  if caller.id != admin_id {
+    member = tx.one<Member>("select id, roles from {Accounts.readable(caller.owner())}")
+    if member is some(found) and found.roles.has(role) { return found.id }
+  }
+
+  fail error.forbidden("Your account doesn't have the role that this takes.", code: "needs_role")
+}
+
+pub check Collector { pub account_id: Int }
+
+pub Collector is verbs.Caller<Text> {
+  checks = ["collector"]
+  fn admit(take by: SignedIn<Text>, _: (), edit tx: Tx) -> Collector {
+    Collector { account_id: require_role(edit tx, by, :collector) }
+  }
+}
+
+// ## Accounts
 pub type Accounts {}
 
 Accounts is tables.OfMember {
@@ -51,10 +72,16 @@ Accounts is tables.OfMember {
   member_column = "id"
 }
 
+pub Accounts is row_ids.Table {
+  Key = Int
+  fn column() -> row_ids.Column { Accounts.whole().ids_in("id") }
+}
+
 pub fn accounts_for_staff(staff: Staff<Text>) -> sql.Writable<Accounts, sql.Everyone> {
   Accounts.whole().for_staff(staff)
 }
 
+// ## Beds
 pub type Beds {}
 Beds is tables.Shared { name = "bed" }
 
@@ -63,4 +90,4 @@ pub Beds is row_ids.Table {
   fn column() -> row_ids.Column { Beds.whole().ids_in("id") }
 }
 
-pub fn beds_to_edit(_: SignedIn<Text>) -> sql.Writable<Beds, sql.Everyone> { Beds.rows() }
+pub fn beds_to_edit(_: Collector) -> sql.Writable<Beds, sql.Everyone> { Beds.rows() }

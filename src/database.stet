@@ -19,9 +19,8 @@ pub Migrations is db.Schema {
         create table account (
           id bigserial primary key,
           name text not null,
-          role text not null,
-          token_hash bytea unique);
-        insert into account (name, role) values ('admin', 'staff')
+          roles text[] not null,
+          token_hash bytea unique)
         """,
     ),
     db.step(

@@ -1,5 +1,9 @@
 // Types for what people send, which several kinds of record share.
 import unicode
+import server/owned
+
+// Reads a list's `after` and `limit` from the query string.
+pub type Paging = owned.Wanted<500>
 
 // Stray spaces are refused, so that two names which look alike can't stand for different things.
 pub type Name = Text where is_name(it), "must be 1 to 100 characters, with no stray spaces"

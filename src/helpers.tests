@@ -1,0 +1,42 @@
+// Steps that the scenes share. A scene runs the real server beside an empty database, on a
+// simulated network and clock.
+import json
+import keys { FakeKeys }
+import server/db { Schema }
+import server/scenarios { Reply, TestClient, as_user }
+import server/test_db
+import ./access { Role }
+import ./database
+import ./main
+
+const admin_token: Str = "the admin's token for tests"
+
+// The test database accepts any client, so its password is empty.
+pub fn test_keys() -> FakeKeys {
+  FakeKeys.with_keys([("DATABASE_URL", "".bytes), ("ADMIN_TOKEN", admin_token.bytes)])
+}
+
+pub fn with_server(scene: fn()) { test_db.run(main.main, database.Migrations.steps, scene) }
+
+fn with_token(name: Str, token: Str) -> TestClient {
+  as_user(name).with_header("authorization", "Bearer {token}")
+}
+
+pub fn admin() -> TestClient { with_token("admin", admin_token) }
+
+// Returns the id of what a request has to have created.
+pub fn created(reply: Reply) -> Int {
+  expect reply.status() == 201
+  reply.int_at("id")
+}
+
+pub fn add_member(name: Str, roles: List<Role> = Role.all.map(role => role)) -> TestClient {
+  body = json.object().put("name", name).put("roles", roles)
+  id = created(admin().post("/accounts", body.finish()))
+  with_token(name, admin().post("/accounts/{id}/token", "").text_at("token"))
+}
+
+pub fn post_bed(client: TestClient, name: Str, base_mm: Int, top_mm: Int) -> Reply {
+  body = json.object().put("name", name).put("base_mm", base_mm).put("top_mm", top_mm)
+  client.post("/beds", body.finish())
+}
