@@ -90,4 +90,5 @@ pub Beds is row_ids.Table {
   fn column() -> row_ids.Column { Beds.whole().ids_in("id") }
 }
 
+pub fn beds() -> sql.Rows<Beds> { Beds.rows().read_only() }
 pub fn beds_to_edit(_: Collector) -> sql.Writable<Beds, sql.Everyone> { Beds.rows() }

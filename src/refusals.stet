@@ -1,0 +1,21 @@
+// The database's constraints refuse many requests. This tells the client which rule it met.
+import error
+import server/http
+
+pub fn respond(request: http.Request, failure: error.Error) -> http.Response {
+  explained = explain(failure.cause) else return http.json_errors(request, failure)
+  http.json_errors(request, explained)
+}
+
+fn explain(cause: error.Cause) -> error.Error? {
+  constraint = match cause {
+    :duplicate(name) | :foreign_key(name) | :constraint(name) => name
+    else => return none
+  }
+
+  match constraint {
+    "bed_name" => error.conflict("That name is taken.", code: "name_taken")
+    "beds_never_overlap" => error.conflict("Another bed is at those heights.", code: "beds_overlap")
+    else => none
+  }
+}
