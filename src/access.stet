@@ -92,3 +92,15 @@ pub Beds is row_ids.Table {
 
 pub fn beds() -> sql.Rows<Beds> { Beds.rows().read_only() }
 pub fn beds_to_edit(_: Collector) -> sql.Writable<Beds, sql.Everyone> { Beds.rows() }
+
+// ## Slabs
+pub type Slabs {}
+Slabs is tables.Shared { name = "slab" }
+
+pub Slabs is row_ids.Table {
+  Key = Int
+  fn column() -> row_ids.Column { Slabs.whole().ids_in("id") }
+}
+
+pub fn slabs() -> sql.Rows<Slabs> { Slabs.rows().read_only() }
+pub fn slabs_to_edit(_: Collector) -> sql.Writable<Slabs, sql.Everyone> { Slabs.rows() }

@@ -27,6 +27,11 @@ fn BedFields.check(self) {
   error.check(@base_mm < @top_mm, "A bed's top has to be above its base.", code: "no_thickness")
 }
 
+// Returns the bed that a request's field names, or refuses that field.
+pub fn named_in_field(edit tx: Tx, field: Str, id: Int) -> Bed {
+  error.check_field(field, tx.find<Bed>(access.beds(), id), "isn't a bed's id")
+}
+
 // From the bottom of the section up.
 fn list_beds(_: SignedIn<Text>, paging: Paging) -> Page<Bed> {
   db.page<Bed>(access.beds(), "base_mm, id", paging.page())

@@ -36,5 +36,18 @@ pub Migrations is db.Schema {
         create unique index bed_name on bed (lower(name))
         """,
     ),
+    db.step(
+      "create_slab",
+      """
+        create table slab (
+          id bigserial primary key,
+          label text not null,
+          bed_id bigint not null references bed,
+          volume_cm3 bigint not null constraint slab_has_volume check (volume_cm3 > 0),
+          logged_by bigint not null references account);
+        create unique index slab_label on slab (lower(label));
+        create index slab_by_bed on slab (bed_id, id)
+        """,
+    ),
   ]
 }

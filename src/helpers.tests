@@ -40,3 +40,8 @@ pub fn post_bed(client: TestClient, name: Str, base_mm: Int, top_mm: Int) -> Rep
   body = json.object().put("name", name).put("base_mm", base_mm).put("top_mm", top_mm)
   client.post("/beds", body.finish())
 }
+
+pub fn post_slab(client: TestClient, label: Str, bed_id: Int, volume_cm3: Int) -> Reply {
+  body = json.object().put("label", label).put("bed_id", bed_id).put("volume_cm3", volume_cm3)
+  client.post("/slabs", body.finish())
+}

@@ -13,10 +13,12 @@ import ./accounts
 import ./beds
 import ./database
 import ./refusals
+import ./slabs
 
 fn add_routes(edit router: http.Router<Text>) {
   accounts.add_routes(edit router)
   beds.add_routes(edit router)
+  slabs.add_routes(edit router)
   router.health("/healthz", () => true)
 }
 
