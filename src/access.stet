@@ -64,6 +64,15 @@ pub Collector is verbs.Caller<Text> {
   }
 }
 
+pub check Specialist { pub account_id: Int }
+
+pub Specialist is verbs.Caller<Text> {
+  checks = ["specialist"]
+  fn admit(take by: SignedIn<Text>, _: (), edit tx: Tx) -> Specialist {
+    Specialist { account_id: require_role(edit tx, by, :specialist) }
+  }
+}
+
 // ## Accounts
 pub type Accounts {}
 
@@ -104,3 +113,15 @@ pub Slabs is row_ids.Table {
 
 pub fn slabs() -> sql.Rows<Slabs> { Slabs.rows().read_only() }
 pub fn slabs_to_edit(_: Collector) -> sql.Writable<Slabs, sql.Everyone> { Slabs.rows() }
+
+// ## Taxa
+pub type Taxa {}
+Taxa is tables.Shared { name = "taxon" }
+
+pub Taxa is row_ids.Table {
+  Key = Int
+  fn column() -> row_ids.Column { Taxa.whole().ids_in("id") }
+}
+
+pub fn taxa() -> sql.Rows<Taxa> { Taxa.rows().read_only() }
+pub fn taxa_to_edit(_: Specialist) -> sql.Writable<Taxa, sql.Everyone> { Taxa.rows() }

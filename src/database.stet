@@ -1,5 +1,6 @@
 // The tables. `stet test` checks every statement in the program against them.
 import server/db
+import server/db_rules
 import server/idempotency_sql
 
 pub type Migrations {}
@@ -48,6 +49,29 @@ pub Migrations is db.Schema {
         create unique index slab_label on slab (lower(label));
         create index slab_by_bed on slab (bed_id, id)
         """,
+    ),
+    db.step(
+      "create_taxon",
+      """
+        create type taxon_rank as enum
+          ('kingdom', 'phylum', 'subphylum', 'class', 'order', 'family', 'genus', 'species');
+        create table taxon (
+          id bigserial primary key,
+          name text not null,
+          rank taxon_rank not null,
+          parent_id bigint references taxon);
+        create unique index taxon_name on taxon (lower(name));
+        create index taxon_by_parent on taxon (parent_id)
+        """,
+    ),
+    db_rules.always(
+      "parent_is_broader",
+      "taxon",
+      """
+        parent_id is null
+          or rank > (select parent.rank from taxon parent where parent.id = taxon.parent_id)
+        """,
+      message: "A taxon can only lie within one of a broader rank.",
     ),
   ]
 }

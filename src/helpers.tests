@@ -8,6 +8,7 @@ import server/test_db
 import ./access { Role }
 import ./database
 import ./main
+import ./taxa { Rank }
 
 const admin_token: Str = "the admin's token for tests"
 
@@ -44,4 +45,9 @@ pub fn post_bed(client: TestClient, name: Str, base_mm: Int, top_mm: Int) -> Rep
 pub fn post_slab(client: TestClient, label: Str, bed_id: Int, volume_cm3: Int) -> Reply {
   body = json.object().put("label", label).put("bed_id", bed_id).put("volume_cm3", volume_cm3)
   client.post("/slabs", body.finish())
+}
+
+pub fn post_taxon(client: TestClient, name: Str, rank: Rank, parent_id: Int? = none) -> Reply {
+  body = json.object().put("name", name).put("rank", rank).put("parent_id", parent_id)
+  client.post("/taxa", body.finish())
 }

@@ -14,11 +14,13 @@ import ./beds
 import ./database
 import ./refusals
 import ./slabs
+import ./taxa
 
 fn add_routes(edit router: http.Router<Text>) {
   accounts.add_routes(edit router)
   beds.add_routes(edit router)
   slabs.add_routes(edit router)
+  taxa.add_routes(edit router)
   router.health("/healthz", () => true)
 }
 

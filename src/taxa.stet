@@ -1,0 +1,64 @@
+// The names that specimens can be given: species, and the ever broader groups that hold them.
+import error
+import json { Json }
+import sql { Row }
+import server/db { Page, Tx }
+import server/http { Created, SignedIn }
+import server/row
+import server/row_ids { Id }
+import server/verbs { Verbs }
+import ./access { Specialist, Taxa }
+import ./fields { Name, Paging }
+
+pub fn add_routes(edit router: http.Router<Text>) {
+  router.read("GET /taxa", list_taxa)
+  router.change("POST /taxa", add_taxon)
+  router.change("PATCH /taxa/:id", revise_taxon)
+  router.change("DELETE /taxa/:id", delete_taxon)
+}
+
+// The database makes each parent's rank broader than its child's, so no group can contain itself.
+pub type Rank = kingdom | phylum | subphylum | class | order | family | genus | species
+pub Rank is Json
+pub Rank is Row
+
+data TaxonFields is Json, Row { name: Name, rank: Rank, parent_id: Int? }
+pub data Taxon is Row { id: Id<Taxa>, name: Text, rank: Rank, parent_id: Int? }
+pub Taxon is Json { writes_null = true }
+
+// Refuses a request's field if it names a taxon that doesn't exist.
+pub fn check_field(edit tx: Tx, field: Str, taxon_id: Int?) {
+  id = taxon_id else return
+  _ = error.check_field(field, tx.find<Taxon>(access.taxa(), id), "isn't a taxon's id")
+}
+
+fn list_taxa(_: SignedIn<Text>, paging: Paging) -> Page<Taxon> {
+  db.page<Taxon>(access.taxa(), "id", paging.page())
+}
+
+fn add_taxon(specialist: Specialist, edit tx: Tx, new: TaxonFields) -> Created<Taxon> {
+  check_field(edit tx, "parent_id", new.parent_id)
+  Created(row.required(tx.execute_one<Taxon>("""
+    insert into {access.taxa_to_edit(specialist)} (name, rank, parent_id)
+    values ({new.name}, {new.rank}, {new.parent_id}) returning *
+    """)))
+}
+
+fn revise_taxon(
+  specialist: Specialist,
+  edit tx: Tx,
+  id: Int,
+  patch: http.Patch<TaxonFields>,
+) -> Taxon {
+  taxa = access.taxa_to_edit(specialist)
+  taxon = patch.applied_to(error.found(tx.one<TaxonFields>("select * from {taxa} where id = {id}")))
+  check_field(edit tx, "parent_id", taxon.parent_id)
+  row.required(tx.execute_one<Taxon>("""
+    update {taxa} set name = {taxon.name}, rank = {taxon.rank}, parent_id = {taxon.parent_id}
+    where id = {id} returning *
+    """))
+}
+
+fn delete_taxon(specialist: Specialist, edit tx: Tx, id: Int) {
+  tx.must_change("delete from {access.taxa_to_edit(specialist)} where id = {id}")
+}
