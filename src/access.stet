@@ -125,3 +125,19 @@ pub Taxa is row_ids.Table {
 
 pub fn taxa() -> sql.Rows<Taxa> { Taxa.rows().read_only() }
 pub fn taxa_to_edit(_: Specialist) -> sql.Writable<Taxa, sql.Everyone> { Taxa.rows() }
+
+// ## Specimens
+pub type Specimens {}
+Specimens is tables.Shared { name = "specimen" }
+
+pub Specimens is row_ids.Table {
+  Key = Int
+  fn column() -> row_ids.Column { Specimens.whole().ids_in("id") }
+}
+
+pub fn specimens() -> sql.Rows<Specimens> { Specimens.rows().read_only() }
+pub fn specimens_to_edit(_: Collector) -> sql.Writable<Specimens, sql.Everyone> { Specimens.rows() }
+
+pub fn specimens_to_identify(_: Specialist) -> sql.Writable<Specimens, sql.Everyone> {
+  Specimens.rows()
+}

@@ -73,5 +73,20 @@ pub Migrations is db.Schema {
         """,
       message: "A taxon can only lie within one of a broader rank.",
     ),
+    db.step(
+      "create_specimen",
+      """
+        create table specimen (
+          id bigserial primary key,
+          label text not null,
+          slab_id bigint not null references slab,
+          logged_by bigint not null references account,
+          taxon_id bigint references taxon,
+          identified_by bigint references account);
+        create unique index specimen_label on specimen (lower(label));
+        create index specimen_by_slab on specimen (slab_id, id);
+        create index specimen_by_taxon on specimen (taxon_id, id)
+        """,
+    ),
   ]
 }

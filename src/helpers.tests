@@ -51,3 +51,12 @@ pub fn post_taxon(client: TestClient, name: Str, rank: Rank, parent_id: Int? = n
   body = json.object().put("name", name).put("rank", rank).put("parent_id", parent_id)
   client.post("/taxa", body.finish())
 }
+
+pub fn post_specimen(client: TestClient, label: Str, slab_id: Int) -> Reply {
+  client.post("/specimens", json.object().put("label", label).put("slab_id", slab_id).finish())
+}
+
+pub fn put_identification(client: TestClient, specimen_id: Int, taxon_id: Int) -> Reply {
+  body = json.object().put("taxon_id", taxon_id)
+  client.put("/specimens/{specimen_id}/identification", body.finish())
+}

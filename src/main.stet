@@ -14,6 +14,7 @@ import ./beds
 import ./database
 import ./refusals
 import ./slabs
+import ./specimens
 import ./taxa
 
 fn add_routes(edit router: http.Router<Text>) {
@@ -21,6 +22,7 @@ fn add_routes(edit router: http.Router<Text>) {
   beds.add_routes(edit router)
   slabs.add_routes(edit router)
   taxa.add_routes(edit router)
+  specimens.add_routes(edit router)
   router.health("/healthz", () => true)
 }
 

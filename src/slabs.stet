@@ -26,6 +26,11 @@ data SlabFields is Json, Row { label: Name, bed_id: Int, volume_cm3: Volume }
 data Slab is Json, Row { id: Id<Slabs>, label: Text, bed_id: Int, volume_cm3: Int, logged_by: Int }
 data Filter is http.Query { bed_id: Int? = none }
 
+// Refuses a request's field if it names a slab that doesn't exist.
+pub fn check_field(edit tx: Tx, field: Str, id: Int) {
+  _ = error.check_field(field, tx.find<Slab>(access.slabs(), id), "isn't a slab's id")
+}
+
 fn list_slabs(_: SignedIn<Text>, filter: Filter, paging: Paging) -> Page<Slab> {
   var rows = access.slabs()
   if filter.bed_id is some(bed_id) { rows = rows.where("bed_id = {bed_id}") }
