@@ -9,7 +9,7 @@
   abundance, but samples are drawn only from specimens that are identified at least to a group.
 - **What if the two halves of a fossil were identified differently?** The more precise name is used
   if it lies within the other. If they conflict, the fossil counts as the narrowest group that holds
-  both, or as unidentified if there is none, until a specialist identifies it again.
+  both, or as unidentified if there is none, until specialists make the two agree.
 - **Can a fossil's halves lie in two beds?** We say no, and refuse the pairing as a likely mistake.
   For a fossil that lies exactly on a contact, log only one half.
 - **How is change in a community measured?** By the share of specimens that have no match in the

@@ -88,5 +88,28 @@ pub Migrations is db.Schema {
         create index specimen_by_taxon on specimen (taxon_id, id)
         """,
     ),
+    // The foreign key makes each half point back at the other, so there are no chains or triples.
+    db.step(
+      "pair_halves",
+      """
+        alter table specimen
+          add column other_half_id bigint constraint other_half_is_another check (other_half_id <> id),
+          add constraint one_fossil_per_half unique (other_half_id, id),
+          add constraint halves_face_each_other
+            foreign key (id, other_half_id) references specimen (other_half_id, id)
+        """,
+    ),
+    db_rules.always(
+      "halves_share_a_bed",
+      "specimen",
+      """
+        other_half_id is null
+          or (select slab.bed_id from slab where slab.id = specimen.slab_id) = (
+            select other_slab.bed_id
+            from specimen other join slab other_slab on other_slab.id = other.slab_id
+            where other.id = specimen.other_half_id)
+        """,
+      message: "The two halves of a fossil have to be in the same bed.",
+    ),
   ]
 }

@@ -60,3 +60,8 @@ pub fn put_identification(client: TestClient, specimen_id: Int, taxon_id: Int) -
   body = json.object().put("taxon_id", taxon_id)
   client.put("/specimens/{specimen_id}/identification", body.finish())
 }
+
+pub fn put_other_half(client: TestClient, specimen_id: Int, other_id: Int) -> Reply {
+  body = json.object().put("other_half_id", other_id)
+  client.put("/specimens/{specimen_id}/other_half", body.finish())
+}

@@ -1,4 +1,5 @@
-// Collectors log what they find on each slab, and specialists identify it.
+// Collectors log what they find on each slab, and specialists identify it. A fossil that split
+// with the rock has a record for each half, and the two are paired.
 import error
 import json { Json }
 import sql { Row }
@@ -18,6 +19,8 @@ pub fn add_routes(edit router: http.Router<Text>) {
   router.change("PATCH /specimens/:id", correct_specimen)
   router.change("DELETE /specimens/:id", delete_specimen)
   router.change("PUT /specimens/:id/identification", identify)
+  router.change("PUT /specimens/:id/other_half", set_other_half)
+  router.change("DELETE /specimens/:id/other_half", separate_halves)
 }
 
 data SpecimenFields is Json, Row { label: Name, slab_id: Int }
@@ -26,6 +29,7 @@ data Specimen is Row {
   id: Id<Specimens>,
   label: Text,
   slab_id: Int,
+  other_half_id: Int?,
   logged_by: Int,
   taxon_id: Int?,
   identified_by: Int?,
@@ -43,12 +47,19 @@ fn list_specimens(_: SignedIn<Text>, filter: Filter, paging: Paging) -> Page<Spe
   db.page<Specimen>(rows, "id", paging.page())
 }
 
-fn add_specimen(collector: Collector, edit tx: Tx, new: SpecimenFields) -> Created<Specimen> {
+fn find(edit tx: Tx, id: Int) -> Specimen? { tx.find<Specimen>(access.specimens(), id) }
+
+data NewSpecimen is Json { label: Name, slab_id: Int, other_half_id: Int? }
+
+fn add_specimen(collector: Collector, edit tx: Tx, new: NewSpecimen) -> Created<Specimen> {
   slabs.check_field(edit tx, "slab_id", new.slab_id)
-  Created(row.required(tx.execute_one<Specimen>("""
+  added = row.required(tx.execute_one<Specimen>("""
     insert into {access.specimens_to_edit(collector)} (label, slab_id, logged_by)
     values ({new.label}, {new.slab_id}, {collector.account_id}) returning *
-    """)))
+    """))
+
+  other_half_id = new.other_half_id else return Created(added)
+  Created(pair(collector, edit tx, added, other_half_id))
 }
 
 fn correct_specimen(
@@ -67,7 +78,9 @@ fn correct_specimen(
     """))
 }
 
+// Its other half, if it has one, stays as a specimen by itself.
 fn delete_specimen(collector: Collector, edit tx: Tx, id: Int) {
+  separate_halves(collector, edit tx, id)
   tx.must_change("delete from {access.specimens_to_edit(collector)} where id = {id}")
 }
 
@@ -82,4 +95,37 @@ fn identify(specialist: Specialist, edit tx: Tx, id: Int, sent: Identification) 
     update {access.specimens_to_identify(specialist)}
     set taxon_id = {taxon_id}, identified_by = {identified_by} where id = {id} returning *
     """))
+}
+
+data OtherHalf is Json { other_half_id: Int }
+
+fn set_other_half(collector: Collector, edit tx: Tx, id: Int, sent: OtherHalf) -> Specimen {
+  pair(collector, edit tx, error.found(find(edit tx, id)), sent.other_half_id)
+}
+
+// Each half keeps its own identification, so separating a mistaken pair loses nothing.
+fn pair(collector: Collector, edit tx: Tx, half: Specimen, other_id: Int) -> Specimen {
+  id = half.id.value
+  if half.other_half_id == other_id { return half }
+
+  error.check(other_id != id, "A specimen can't be its own other half.", code: "same_specimen")
+  other = error.check_field("other_half_id", find(edit tx, other_id), "isn't a specimen's id")
+  if half.other_half_id is not none or other.other_half_id is not none {
+    fail error.conflict("One of those specimens already has another half.", code: "already_paired")
+  }
+
+  // Both rows change in one statement, since neither may point at the other alone.
+  tx.must_change("""
+    update {access.specimens_to_edit(collector)}
+    set other_half_id = case id when {id} then {other_id} else {id} end
+    where id in ({id}, {other_id})
+    """)
+  Specimen { ..half, other_half_id: other_id }
+}
+
+fn separate_halves(collector: Collector, edit tx: Tx, id: Int) {
+  tx.must_change("""
+    update {access.specimens_to_edit(collector)} set other_half_id = null
+    where id = {id} or other_half_id = {id}
+    """)
 }

@@ -1,8 +1,11 @@
 import keys
+import tasks
+import server/db
 import server/scenarios { TestClient }
+import server/test_db
 import ./helpers {
   add_member, created, post_bed, post_slab, post_specimen, post_taxon, put_identification,
-  test_keys, with_server,
+  put_other_half, test_keys, with_server,
 }
 
 with scenarios
@@ -50,5 +53,94 @@ test "a specialist identifies a specimen, and can withdraw that" {
     expect sam.put(path, `{}`).status() == 400
     expect sam.put(path, `{"taxon_id":null}`).json_at("identified_by") == "null"
     expect sam.get("/specimens?identified=true").int_at("items.size") == 0
+  })
+}
+
+// Logs specimens 1 to `count` on one slab.
+fn log_specimens(collector: TestClient, count: Int) {
+  slab = first_slab(collector)
+  for number in 1..=count {
+    expect created(post_specimen(collector, "ROM {number}", slab)) == number
+  }
+}
+
+fn other_halves(client: TestClient) -> Text {
+  listed = client.get("/specimens")
+  List
+    .filled_by(listed.int_at("items.size"), at => listed.json_at("items.{at}.other_half_id"))
+    .join(" ")
+}
+
+test "two halves are paired with each other and with nothing else" {
+  with_server(() => {
+    ann = add_member("ann")
+    log_specimens(ann, 3)
+    expect put_other_half(ann, 1, 2).int_at("other_half_id") == 2
+    expect put_other_half(ann, 2, 1).status() == 200
+    expect put_other_half(ann, 1, 3).text_at("code") == "already_paired"
+    expect put_other_half(ann, 3, 2).text_at("code") == "already_paired"
+    expect put_other_half(ann, 3, 3).text_at("code") == "same_specimen"
+    expect put_other_half(ann, 3, 9).text_at("field") == "other_half_id"
+    expect other_halves(ann) == "2 1 null"
+
+    expect ann.delete("/specimens/2/other_half").status() == 204
+    expect other_halves(ann) == "null null null"
+  })
+}
+
+test "a half can be paired as it's logged, and outlasts the deletion of the other" {
+  with_server(() => {
+    ann = add_member("ann")
+    log_specimens(ann, 1)
+    expect ann.post("/specimens", `{"label":"b","slab_id":1,"other_half_id":1}`).status() == 201
+    expect ann.post("/specimens", `{"label":"c","slab_id":1,"other_half_id":1}`).status() == 409
+    expect other_halves(ann) == "2 1"
+
+    expect ann.delete("/specimens/1").status() == 204
+    expect other_halves(ann) == "null"
+  })
+}
+
+test "no pairing or correction leaves a fossil's halves in two beds" {
+  with_server(() => {
+    ann = add_member("ann")
+    log_specimens(ann, 1)
+    upper_bed = created(post_bed(ann, "B", 10, 20))
+    facing_slab = created(post_slab(ann, "S2", upper_bed, 500))
+    half = created(post_specimen(ann, "ROM 1b", facing_slab))
+    expect put_other_half(ann, 1, half).status() == 409
+
+    expect ann.patch("/slabs/{facing_slab}", `{"bed_id":1}`).status() == 200
+    expect put_other_half(ann, 1, half).status() == 200
+    expect ann.patch("/slabs/{each(1, facing_slab)}", `{"bed_id":2}`).status() == 409
+    expect created(post_slab(ann, "S3", upper_bed, 500)) == 3
+    expect ann.patch("/specimens/{half}", `{"slab_id":3}`).status() == 409
+  })
+}
+
+test "when two collectors claim the same half at once, only one pairs it" {
+  with_server(() => {
+    team = [add_member("ann"), add_member("bo")]
+    log_specimens(team[0], 3)
+    statuses = tasks.map_index(2, i => put_other_half(team[i], i + 1, 3).status())
+    expect statuses.sorted() == [200, 409]
+    expect other_halves(team[0]) == if statuses[0] == 200 { "3 null 1" } else { "null 3 2" }
+  })
+}
+
+test "the database itself refuses a one-sided pair or a chain" {
+  with_server(() => {
+    log_specimens(add_member("ann"), 3)
+    with db.Pool = db.new_pool(), db.Db = test_db.of_scene() {
+      expect db.execute("update specimen set other_half_id = 2 where id = 1") fails error.Error {
+        cause: :foreign_key("halves_face_each_other"),
+        ..,
+      }
+
+      expect db.execute("update specimen set other_half_id = id % 3 + 1") fails error.Error {
+        cause: :foreign_key("halves_face_each_other"),
+        ..,
+      }
+    }
   })
 }
