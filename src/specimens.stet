@@ -15,6 +15,7 @@ import ./taxa
 
 pub fn add_routes(edit router: http.Router<Text>) {
   router.read("GET /specimens", list_specimens)
+  router.query("GET /specimens/:id", show_fossil)
   router.change("POST /specimens", add_specimen)
   router.change("PATCH /specimens/:id", correct_specimen)
   router.change("DELETE /specimens/:id", delete_specimen)
@@ -48,6 +49,20 @@ fn list_specimens(_: SignedIn<Text>, filter: Filter, paging: Paging) -> Page<Spe
 }
 
 fn find(edit tx: Tx, id: Int) -> Specimen? { tx.find<Specimen>(access.specimens(), id) }
+
+// `counted_as` is the taxon that reports use for the whole fossil.
+data Fossil { specimen: Specimen, other_half: Specimen?, counted_as: Int? }
+Fossil is Json { writes_null = true }
+
+fn show_fossil(_: SignedIn<Text>, edit tx: Tx, id: Int) -> Fossil {
+  specimen = error.found(find(edit tx, id))
+  other_id = specimen.other_half_id
+    else return Fossil { counted_as: specimen.taxon_id, specimen, other_half: none }
+
+  other = row.required(find(edit tx, other_id))
+  lineage = taxa.taxonomy_of(taxa.all(edit tx)).counted_as(specimen.taxon_id, other.taxon_id)
+  Fossil { specimen, other_half: other, counted_as: lineage.last() }
+}
 
 data NewSpecimen is Json { label: Name, slab_id: Int, other_half_id: Int? }
 

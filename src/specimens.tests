@@ -101,6 +101,26 @@ test "a half can be paired as it's logged, and outlasts the deletion of the othe
   })
 }
 
+test "a fossil counts as what its halves agree on, and each keeps its own name" {
+  with_server(() => {
+    ann = add_member("ann")
+    log_specimens(ann, 2)
+    genus = created(post_taxon(ann, "Ottoia", :genus))
+    prolifica = created(post_taxon(ann, "Ottoia prolifica", :species, genus))
+    tricuspida = created(post_taxon(ann, "Ottoia tricuspida", :species, genus))
+    expect put_other_half(ann, 1, 2).status() == 200
+
+    expect put_identification(ann, 2, prolifica).status() == 200
+    expect ann.get("/specimens/1").int_at("counted_as") == prolifica
+    expect put_identification(ann, 1, tricuspida).status() == 200
+    expect ann.get("/specimens/2").int_at("counted_as") == genus
+
+    expect ann.delete("/specimens/1/other_half").status() == 204
+    expect ann.get("/specimens/1").int_at("counted_as") == tricuspida
+    expect ann.get("/specimens/2").int_at("counted_as") == prolifica
+  })
+}
+
 test "no pairing or correction leaves a fossil's halves in two beds" {
   with_server(() => {
     ann = add_member("ann")

@@ -9,6 +9,7 @@ import server/row_ids { Id }
 import server/verbs { Verbs }
 import ./access { Specialist, Taxa }
 import ./fields { Name, Paging }
+import ./taxonomy { Taxonomy }
 
 pub fn add_routes(edit router: http.Router<Text>) {
   router.read("GET /taxa", list_taxa)
@@ -30,6 +31,12 @@ pub Taxon is Json { writes_null = true }
 pub fn check_field(edit tx: Tx, field: Str, taxon_id: Int?) {
   id = taxon_id else return
   _ = error.check_field(field, tx.find<Taxon>(access.taxa(), id), "isn't a taxon's id")
+}
+
+pub fn all(edit tx: Tx) -> List<Taxon> { tx.all<Taxon>("select * from {access.taxa()}") }
+
+pub fn taxonomy_of(taxa: [Taxon]) -> Taxonomy {
+  Taxonomy(Map.of(taxa, taxon => (taxon.id.value, taxon.parent_id)))
 }
 
 fn list_taxa(_: SignedIn<Text>, paging: Paging) -> Page<Taxon> {
