@@ -13,6 +13,7 @@ import ./accounts
 import ./beds
 import ./database
 import ./refusals
+import ./reports
 import ./slabs
 import ./specimens
 import ./taxa
@@ -23,6 +24,7 @@ fn add_routes(edit router: http.Router<Text>) {
   slabs.add_routes(edit router)
   taxa.add_routes(edit router)
   specimens.add_routes(edit router)
+  reports.add_routes(edit router)
   router.health("/healthz", () => true)
 }
 

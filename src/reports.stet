@@ -1,0 +1,62 @@
+// The reports. Each reads one snapshot of the database, and lists units from the bottom up.
+import format { Flat }
+import json { Json }
+import server/db { Tx }
+import server/http { SignedIn }
+import server/verbs { Verbs }
+import ./census { Census }
+import ./section { Density, Unit, per_cubic_meter }
+import ./taxa { Rank, Taxon }
+
+pub fn add_routes(edit router: http.Router<Text>) {
+  router.query("GET /reports/abundance", report_abundance)
+}
+
+data Heading is Json { name: Text, bed_ids: List<Int>, base_mm: Int, top_mm: Int }
+
+fn heading(unit: Unit) -> Heading {
+  Heading { name: unit.name, bed_ids: unit.bed_ids, base_mm: unit.base_mm, top_mm: unit.top_mm }
+}
+
+// ## Abundance
+data AbundanceReport is Json { units: List<UnitAbundance> }
+
+data UnitAbundance {
+  heading: Flat<Heading>,
+  volume_cm3: Int,
+  specimens: Int,
+  unidentified: Int,
+  per_m3: Density?,
+  taxa: List<TaxonAbundance>,
+}
+
+UnitAbundance is Json { writes_null = true }
+
+// A group's specimens include those of its members.
+data TaxonAbundance { taxon_id: Int, name: Text, rank: Rank, specimens: Int, per_m3: Density? }
+
+fn report_abundance(_: SignedIn<Text>, edit tx: Tx) -> AbundanceReport {
+  census = Census.read(edit tx)
+  taxa = Map.of(census.taxa, taxon => (taxon.id.value, taxon))
+  AbundanceReport { units: census.units().map(unit => abundance(unit, taxa)) }
+}
+
+fn abundance(unit: Unit, taxa: Map<Int, Taxon>) -> UnitAbundance {
+  var found = unit.community.tallies.map((id, tally) => TaxonAbundance {
+    taxon_id: id,
+    name: taxa[id].name,
+    rank: taxa[id].rank,
+    specimens: tally.specimens(),
+    per_m3: per_cubic_meter(tally.specimens(), unit.volume_cm3),
+  })
+
+  found.sort_by(taxon => (-taxon.specimens, Int(taxon.rank), taxon.taxon_id))
+  UnitAbundance {
+    heading: Flat(heading(unit)),
+    volume_cm3: unit.volume_cm3,
+    specimens: unit.community.specimens(),
+    unidentified: unit.community.unidentified,
+    per_m3: per_cubic_meter(unit.community.specimens(), unit.volume_cm3),
+    taxa: found,
+  }
+}

@@ -1,0 +1,79 @@
+import keys
+import server/scenarios { TestClient }
+import ./helpers {
+  add_member, created, post_bed, post_slab, post_specimen, post_taxon, put_identification,
+  put_other_half, test_keys, with_server,
+}
+
+with scenarios
+with Keys, keys.KeyChecks = test_keys()
+
+const trilobita = 1
+const olenoides = 2
+const marrella = 3
+const ottoia = 4
+
+// Returns someone who has every role, once the taxa above exist.
+fn open_quarry() -> TestClient {
+  ann = add_member("ann")
+  expect created(post_taxon(ann, "Trilobita", :class)) == trilobita
+  expect created(post_taxon(ann, "Olenoides serratus", :species, trilobita)) == olenoides
+  expect created(post_taxon(ann, "Marrella splendens", :species)) == marrella
+  expect created(post_taxon(ann, "Ottoia prolifica", :species)) == ottoia
+  ann
+}
+
+// Adds a bed with one slab of ten liters, which has a specimen for each of `finds`.
+fn dig(client: TestClient, name: Str, base_mm: Int, finds: [Int?]) -> Int {
+  bed = created(post_bed(client, name, base_mm, base_mm + 10))
+  slab = created(post_slab(client, name, bed, 10_000))
+  for at, find in finds {
+    specimen = created(post_specimen(client, "{name} {at}", slab))
+    if find is some(taxon) {
+      expect put_identification(client, specimen, taxon).status() == 200
+    }
+  }
+
+  bed
+}
+
+test "abundance is measured against all the rock that was split" {
+  with_server(() => {
+    ann = open_quarry()
+    expect ann.get("/reports/abundance").body == `{"units":[]}`
+    bed = dig(ann, "A", 0, [olenoides, trilobita, marrella, none])
+    _ = created(post_slab(ann, "Barren", bed, 20_000))
+    _ = created(post_bed(ann, "Not dug", -10, 0))
+
+    report = ann.get("/reports/abundance")
+    expect report.json_at("units.0")
+      == [
+        `{"name":"Not dug","bed_ids":[2],"base_mm":-10,"top_mm":0,`,
+        `"volume_cm3":0,"specimens":0,"unidentified":0,"per_m3":null,"taxa":[]}`,
+      ].join("")
+    expect report.json_at("units.1")
+      == [
+        `{"name":"A","bed_ids":[1],"base_mm":0,"top_mm":10,`,
+        `"volume_cm3":30000,"specimens":4,"unidentified":1,"per_m3":133.33,"taxa":[`,
+        `{"taxon_id":1,"name":"Trilobita","rank":"class","specimens":2,"per_m3":66.67},`,
+        `{"taxon_id":2,"name":"Olenoides serratus","rank":"species","specimens":1,"per_m3":33.33},`,
+        `{"taxon_id":3,"name":"Marrella splendens","rank":"species","specimens":1,"per_m3":33.33}]}`,
+      ].join("")
+  })
+}
+
+test "two halves count as one specimen, under the more precise name" {
+  with_server(() => {
+    ann = open_quarry()
+    vague = each(none, trilobita, olenoides)
+    _ = dig(ann, "A", 0, if each(true, false) { [vague, olenoides] } else { [olenoides, vague] })
+    expect put_other_half(ann, 2, 1).status() == 200
+
+    report = ann.get("/reports/abundance")
+    expect report.int_at("units.0.specimens") == 1 and report.int_at("units.0.unidentified") == 0
+    expect report.int_at("units.0.taxa.1.taxon_id") == olenoides
+
+    expect ann.delete("/specimens/1/other_half").status() == 204
+    expect ann.get("/reports/abundance").int_at("units.0.specimens") == 2
+  })
+}

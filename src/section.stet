@@ -1,0 +1,73 @@
+// The quarry's section as the reports see it: a stack of units, each made of one bed or more.
+import ./community { Community }
+import ./taxonomy { Taxonomy }
+
+// Fossils whose halves were given the same names. One with a single half has none for the other.
+pub data Lot { taxon_id: Int?, other_taxon_id: Int?, fossils: Size }
+
+// A bed, with all that's been dug from it.
+pub data DugBed {
+  id: Int,
+  name: Text,
+  base_mm: Int,
+  top_mm: Int,
+  volume_cm3: Size,
+  lots: List<Lot>,
+}
+
+pub data Unit {
+  name: Text,
+  bed_ids: List<Int>,
+  base_mm: Int,
+  top_mm: Int,
+  volume_cm3: Size,
+  community: Community,
+}
+
+spec fn fossils_in(bed: DugBed) -> Int { bed.lots.sum(lot => lot.fossils) }
+
+// `beds` run from the bottom up. Their specimens are pooled before any species is counted.
+pub fn Unit.pool(name: Str, beds: [DugBed], taxonomy: Taxonomy) -> Unit {
+  require not beds.is_empty()
+
+  claim result.bed_ids == beds.map(bed => bed.id)
+  claim result.volume_cm3 == beds.sum(bed => bed.volume_cm3)
+  claim result.community.specimens() == beds.sum(bed => fossils_in(bed))
+
+  var community = Community()
+  for bed in beds {
+    for lot in bed.lots {
+      community.add(taxonomy.counted_as(lot.taxon_id, lot.other_taxon_id), lot.fossils)
+    }
+  }
+
+  Unit {
+    name,
+    bed_ids: beds.map(bed => bed.id),
+    base_mm: beds[0].base_mm,
+    top_mm: beds[beds.size - 1].top_mm,
+    volume_cm3: beds.sum(bed => bed.volume_cm3),
+    community,
+  }
+}
+
+pub type Density = Decimal(2)
+
+const cm3_per_m3 = 1_000_000
+
+// Returns none if no rock has been split, since that says nothing of how barren it is.
+pub fn per_cubic_meter(specimens: Size, volume_cm3: Size) -> Density? {
+  claim (result is none) == (volume_cm3 == 0)
+
+  // It's the nearest hundredth.
+  claim if result is some(density) {
+    2 * (density.units * volume_cm3 - specimens * 100_000_000).abs() <= volume_cm3
+  }
+
+  if volume_cm3 == 0 { return none }
+  Density.from_ratio(specimens * cm3_per_m3, volume_cm3, :half_up)
+    else panic("a quarry has under 90 billion specimens")
+}
+
+expect per_cubic_meter(3, 20_000) == 150.00 and per_cubic_meter(2, 3_000_000) == 0.67
+expect per_cubic_meter(0, 1) == 0.00 and per_cubic_meter(0, 0) is none
