@@ -5,11 +5,14 @@ import server/db { Tx }
 import server/http { SignedIn }
 import server/verbs { Verbs }
 import ./census { Census }
+import ./ranking
+import ./rarefaction { SampleSize, Species }
 import ./section { Density, Unit, per_cubic_meter }
 import ./taxa { Rank, Taxon }
 
 pub fn add_routes(edit router: http.Router<Text>) {
   router.query("GET /reports/abundance", report_abundance)
+  router.query("GET /reports/diversity", report_diversity)
 }
 
 data Heading is Json { name: Text, bed_ids: List<Int>, base_mm: Int, top_mm: Int }
@@ -58,5 +61,37 @@ fn abundance(unit: Unit, taxa: Map<Int, Taxon>) -> UnitAbundance {
     unidentified: unit.community.unidentified,
     per_m3: per_cubic_meter(unit.community.specimens(), unit.volume_cm3),
     taxa: found,
+  }
+}
+
+// ## Diversity
+data Comparison is http.Query { sample_size: SampleSize }
+data DiversityReport is Json { sample_size: Int, units: List<UnitDiversity> }
+
+data UnitDiversity {
+  heading: Flat<Heading>,
+  identified: Int,
+  observed_species: Int,
+  expected_species: Species?,
+  rank: Int?,
+}
+
+UnitDiversity is Json { writes_null = true }
+
+fn report_diversity(_: SignedIn<Text>, edit tx: Tx, wanted: Comparison) -> DiversityReport {
+  diversity(Census.read(edit tx).units(), wanted.sample_size)
+}
+
+fn diversity(units: [Unit], sample_size: SampleSize) -> DiversityReport {
+  standings = ranking.standings(units, sample_size)
+  DiversityReport {
+    sample_size,
+    units: List.filled_by(units.size, at => UnitDiversity {
+      heading: Flat(heading(units[at])),
+      identified: units[at].community.identified,
+      observed_species: units[at].community.species(),
+      expected_species: standings[at]?.species,
+      rank: standings[at]?.rank,
+    }),
   }
 }

@@ -1,5 +1,5 @@
 import keys
-import server/scenarios { TestClient }
+import server/scenarios { Reply, TestClient }
 import ./helpers {
   add_member, created, post_bed, post_slab, post_specimen, post_taxon, put_identification,
   put_other_half, test_keys, with_server,
@@ -75,5 +75,61 @@ test "two halves count as one specimen, under the more precise name" {
 
     expect ann.delete("/specimens/1/other_half").status() == 204
     expect ann.get("/reports/abundance").int_at("units.0.specimens") == 2
+  })
+}
+
+// Returns one field of each item in a report's list, with spaces between them.
+fn column(report: Reply, list: Str, field: Str) -> Text {
+  List
+    .filled_by(report.int_at("{list}.size"), at => report.json_at("{list}.{at}.{field}"))
+    .join(" ")
+}
+
+test "beds are ranked at one sample size, and smaller ones are left unranked" {
+  with_server(() => {
+    ann = open_quarry()
+    _ = dig(ann, "Heavily dug", 0, [marrella, marrella, marrella, marrella, ottoia, olenoides])
+    _ = dig(ann, "Lightly dug", 10, [marrella, ottoia])
+    _ = dig(ann, "Too small", 20, [ottoia, none, none])
+    _ = dig(ann, "Tied", 30, [trilobita, ottoia])
+    _ = dig(ann, "One trilobite", 40, [trilobita, olenoides])
+
+    report = ann.get("/reports/diversity?sample_size=2")
+    expect column(report, "units", "identified") == "6 2 1 2 2"
+    expect column(report, "units", "observed_species") == "3 2 1 2 1"
+    expect column(report, "units", "expected_species") == "1.6000 2.0000 null 2.0000 1.0000"
+    expect column(report, "units", "rank") == "3 1 null 1 4"
+
+    larger = ann.get("/reports/diversity?sample_size=3")
+    expect column(larger, "units", "rank") == "1 null null null null"
+  })
+}
+
+test "pairing two halves can take a bed below the sample size" {
+  with_server(() => {
+    ann = open_quarry()
+    _ = dig(ann, "A", 0, [ottoia, ottoia])
+    expect ann.get("/reports/diversity?sample_size=2").json_at("units.0.rank") == "1"
+    expect put_other_half(ann, 1, 2).status() == 200
+    expect ann.get("/reports/diversity?sample_size=2").json_at("units.0.rank") == "null"
+  })
+}
+
+test "a revised classification changes which groups add a species" {
+  with_server(() => {
+    ann = open_quarry()
+    _ = dig(ann, "A", 0, [trilobita, marrella])
+    expect ann.get("/reports/diversity?sample_size=1").int_at("units.0.observed_species") == 2
+    expect ann.patch("/taxa/{marrella}", `{"parent_id":1}`).status() == 200
+    expect ann.get("/reports/diversity?sample_size=1").int_at("units.0.observed_species") == 1
+  })
+}
+
+test "a comparison needs a sample of at least one specimen" {
+  with_server(() => {
+    ann = add_member("ann", [])
+    for query in ["", "?sample_size=0", "?sample_size=-1", "?sample_size=1.5"] {
+      expect ann.get("/reports/diversity{query}").status() == 400
+    }
   })
 }
