@@ -73,6 +73,15 @@ pub Specialist is verbs.Caller<Text> {
   }
 }
 
+pub check Researcher { pub account_id: Int }
+
+pub Researcher is verbs.Caller<Text> {
+  checks = ["researcher"]
+  fn admit(take by: SignedIn<Text>, _: (), edit tx: Tx) -> Researcher {
+    Researcher { account_id: require_role(edit tx, by, :researcher) }
+  }
+}
+
 // ## Accounts
 pub type Accounts {}
 
@@ -140,4 +149,34 @@ pub fn specimens_to_edit(_: Collector) -> sql.Writable<Specimens, sql.Everyone> 
 
 pub fn specimens_to_identify(_: Specialist) -> sql.Writable<Specimens, sql.Everyone> {
   Specimens.rows()
+}
+
+// ## Schemes
+pub type Schemes {}
+Schemes is tables.Shared { name = "scheme" }
+
+pub Schemes is row_ids.Table {
+  Key = Int
+  fn column() -> row_ids.Column { Schemes.whole().ids_in("id") }
+}
+
+pub fn schemes() -> sql.Rows<Schemes> { Schemes.rows().read_only() }
+
+pub fn own_schemes(researcher: Researcher) -> sql.Writable<Schemes, sql.Everyone> {
+  Schemes.rows().restrict_to("author_id = {researcher.account_id}")
+}
+
+// ## Merges
+pub type Merges {}
+Merges is tables.Shared { name = "bed_merge" }
+
+pub Merges is row_ids.Table {
+  Key = Int
+  fn column() -> row_ids.Column { Merges.whole().ids_in("id") }
+}
+
+pub fn merges() -> sql.Rows<Merges> { Merges.rows().read_only() }
+
+pub fn own_merges(researcher: Researcher) -> sql.Writable<Merges, sql.Everyone> {
+  Merges.rows().restrict_to("scheme_id in (select scheme.id from {own_schemes(researcher)})")
 }

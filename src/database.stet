@@ -111,5 +111,47 @@ pub Migrations is db.Schema {
         """,
       message: "The two halves of a fossil have to be in the same bed.",
     ),
+    db.step(
+      "create_scheme",
+      """
+        create table scheme (
+          id bigserial primary key,
+          name text not null,
+          author_id bigint not null references account);
+        create unique index scheme_name on scheme (author_id, lower(name));
+        create table bed_merge (
+          id bigserial primary key,
+          scheme_id bigint not null references scheme on delete cascade,
+          name text not null,
+          bottom_bed_id bigint not null references bed,
+          top_bed_id bigint not null references bed);
+        create index merge_by_scheme on bed_merge (scheme_id, id);
+        create index merge_by_bottom on bed_merge (bottom_bed_id);
+        create index merge_by_top on bed_merge (top_bed_id)
+        """,
+    ),
+    db_rules.always(
+      "merge_runs_upward",
+      "bed_merge",
+      """
+        (select bed.base_mm from bed where bed.id = bed_merge.bottom_bed_id)
+          < (select bed.base_mm from bed where bed.id = bed_merge.top_bed_id)
+        """,
+      message: "That would put a merge's bottom bed above its top one.",
+    ),
+    db_rules.always(
+      "merges_never_overlap",
+      "bed_merge",
+      """
+        not exists (
+          select 1 from bed_merge other
+            join bed other_bottom on other_bottom.id = other.bottom_bed_id
+            join bed own_bottom on own_bottom.id = bed_merge.bottom_bed_id
+            join bed own_top on own_top.id = bed_merge.top_bed_id
+          where other.scheme_id = bed_merge.scheme_id and other.id <> bed_merge.id
+            and other_bottom.base_mm between own_bottom.base_mm and own_top.base_mm)
+        """,
+      message: "That would put a bed in two of a scheme's merges.",
+    ),
   ]
 }

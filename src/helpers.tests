@@ -65,3 +65,13 @@ pub fn put_other_half(client: TestClient, specimen_id: Int, other_id: Int) -> Re
   body = json.object().put("other_half_id", other_id)
   client.put("/specimens/{specimen_id}/other_half", body.finish())
 }
+
+pub fn new_scheme(client: TestClient, name: Str) -> Int {
+  created(client.post("/schemes", json.object().put("name", name).finish()))
+}
+
+pub fn post_merge(client: TestClient, scheme_id: Int, bottom: Int, top: Int) -> Reply {
+  body = json.object().put("name", "Beds {bottom} to {top}")
+  ends = body.put("bottom_bed_id", bottom).put("top_bed_id", top)
+  client.post("/schemes/{scheme_id}/merges", ends.finish())
+}

@@ -14,6 +14,7 @@ import ./beds
 import ./database
 import ./refusals
 import ./reports
+import ./schemes
 import ./slabs
 import ./specimens
 import ./taxa
@@ -24,6 +25,7 @@ fn add_routes(edit router: http.Router<Text>) {
   slabs.add_routes(edit router)
   taxa.add_routes(edit router)
   specimens.add_routes(edit router)
+  schemes.add_routes(edit router)
   reports.add_routes(edit router)
   router.health("/healthz", () => true)
 }

@@ -16,7 +16,8 @@ fn explain(cause: error.Cause) -> error.Error? {
   }
 
   match constraint {
-    "bed_name" | "taxon_name" => error.conflict("That name is taken.", code: "name_taken")
+    "bed_name" | "taxon_name" | "scheme_name" =>
+      error.conflict("That name is taken.", code: "name_taken")
     "slab_label" | "specimen_label" => error.conflict("That label is taken.", code: "label_taken")
     "beds_never_overlap" => error.conflict("Another bed is at those heights.", code: "beds_overlap")
     else => none
