@@ -3,15 +3,17 @@
 import sql { Row }
 import server/db { Tx }
 import ./access
-import ./section { DugBed, Lot, Unit }
+import ./schemes
+import ./section { DugBed, Lot, Merge, Unit }
 import ./taxa { Taxon }
 
-pub data Census { beds: List<DugBed>, taxa: List<Taxon> }
+pub data Census { beds: List<DugBed>, merges: List<Merge>, taxa: List<Taxon> }
 
 data BedRow is Row { id: Int, name: Text, base_mm: Int, top_mm: Int, volume_cm3: Size }
 data LotRow is Row { bed_id: Int, taxon_id: Int?, other_taxon_id: Int?, fossils: Size }
 
-pub fn Census.read(edit tx: Tx) -> Census {
+pub fn Census.read(edit tx: Tx, scheme_id: Int?) -> Census {
+  merges = if scheme_id is some(id) { schemes.merges_of(edit tx, id) } else { [] }
   var beds = Map<Int, DugBed>()
   for BedRow { id, name, base_mm, top_mm, volume_cm3 } in read_beds(edit tx) {
     beds[id] = DugBed { id, name, base_mm, top_mm, volume_cm3, lots: [] }
@@ -21,7 +23,7 @@ pub fn Census.read(edit tx: Tx) -> Census {
     beds[bed_id].lots.push(Lot { taxon_id, other_taxon_id, fossils })
   }
 
-  Census { beds: beds.values(), taxa: taxa.all(edit tx) }
+  Census { beds: beds.values(), merges, taxa: taxa.all(edit tx) }
 }
 
 // Volumes are summed apart from specimens, so each slab counts once however many it has.
@@ -47,7 +49,4 @@ fn read_lots(edit tx: Tx) -> List<LotRow> {
 }
 
 // From the bottom of the section up.
-pub fn Census.units(self) -> List<Unit> {
-  taxonomy = taxa.taxonomy_of(@taxa)
-  List.filled_by(@beds.size, at => Unit.pool(@beds[at].name, @beds[at..at + 1], taxonomy))
-}
+pub fn Census.units(self) -> List<Unit> { section.divide(@beds, @merges, taxa.taxonomy_of(@taxa)) }

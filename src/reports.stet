@@ -15,6 +15,9 @@ pub fn add_routes(edit router: http.Router<Text>) {
   router.query("GET /reports/diversity", report_diversity)
 }
 
+// Without a scheme, each bed is a unit by itself.
+data View is http.Query { scheme_id: Int? = none }
+
 data Heading is Json { name: Text, bed_ids: List<Int>, base_mm: Int, top_mm: Int }
 
 fn heading(unit: Unit) -> Heading {
@@ -38,8 +41,8 @@ UnitAbundance is Json { writes_null = true }
 // A group's specimens include those of its members.
 data TaxonAbundance { taxon_id: Int, name: Text, rank: Rank, specimens: Int, per_m3: Density? }
 
-fn report_abundance(_: SignedIn<Text>, edit tx: Tx) -> AbundanceReport {
-  census = Census.read(edit tx)
+fn report_abundance(_: SignedIn<Text>, edit tx: Tx, view: View) -> AbundanceReport {
+  census = Census.read(edit tx, view.scheme_id)
   taxa = Map.of(census.taxa, taxon => (taxon.id.value, taxon))
   AbundanceReport { units: census.units().map(unit => abundance(unit, taxa)) }
 }
@@ -78,8 +81,13 @@ data UnitDiversity {
 
 UnitDiversity is Json { writes_null = true }
 
-fn report_diversity(_: SignedIn<Text>, edit tx: Tx, wanted: Comparison) -> DiversityReport {
-  diversity(Census.read(edit tx).units(), wanted.sample_size)
+fn report_diversity(
+  _: SignedIn<Text>,
+  edit tx: Tx,
+  view: View,
+  wanted: Comparison,
+) -> DiversityReport {
+  diversity(Census.read(edit tx, view.scheme_id).units(), wanted.sample_size)
 }
 
 fn diversity(units: [Unit], sample_size: SampleSize) -> DiversityReport {

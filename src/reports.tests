@@ -1,8 +1,8 @@
 import keys
 import server/scenarios { Reply, TestClient }
 import ./helpers {
-  add_member, created, post_bed, post_slab, post_specimen, post_taxon, put_identification,
-  put_other_half, test_keys, with_server,
+  add_member, created, new_scheme, post_merge, post_bed, post_slab, post_specimen, post_taxon,
+  put_identification, put_other_half, test_keys, with_server,
 }
 
 with scenarios
@@ -131,5 +131,33 @@ test "a comparison needs a sample of at least one specimen" {
     for query in ["", "?sample_size=0", "?sample_size=-1", "?sample_size=1.5"] {
       expect ann.get("/reports/diversity{query}").status() == 400
     }
+  })
+}
+
+test "thin beds that are merged are pooled, and may then be large enough to rank" {
+  with_server(() => {
+    ann = open_quarry()
+    bottom = dig(ann, "Thin", 0, [trilobita])
+    top = dig(ann, "Thinner", 20, [olenoides, ottoia])
+    _ = dig(ann, "Thick", 30, [marrella, ottoia, olenoides])
+    unmerged = ann.get("/reports/diversity?sample_size=3")
+    expect column(unmerged, "units", "rank") == "null null 1"
+
+    scheme = new_scheme(ann, "Coarse")
+    _ = created(post_merge(ann, scheme, bottom, top))
+    expect ann.get("/reports/diversity?sample_size=3").body == unmerged.body
+
+    // The unnamed trilobite adds no species, now that it's pooled with a named one.
+    merged = ann.get("/reports/diversity?sample_size=3&scheme_id={scheme}")
+    expect column(merged, "units", "expected_species") == "2.0000 3.0000"
+    expect column(merged, "units", "rank") == "2 1"
+
+    // A bed that's logged later, between the merge's ends, joins it.
+    _ = dig(ann, "Barren", 10, [])
+    abundance = ann.get("/reports/abundance?scheme_id={scheme}")
+    expect column(abundance, "units", "bed_ids") == "[1,4,2] [3]"
+    expect column(abundance, "units", "per_m3") == "100.00 300.00"
+
+    expect ann.get("/reports/abundance?scheme_id={scheme + 1}").text_at("field") == "scheme_id"
   })
 }

@@ -11,6 +11,7 @@ import server/verbs { Verbs }
 import ./access { Merges, Researcher, Schemes }
 import ./beds
 import ./fields { Name, Paging }
+import ./section { Merge }
 
 pub fn add_routes(edit router: http.Router<Text>) {
   router.read("GET /schemes", list_schemes)
@@ -53,6 +54,17 @@ fn delete_scheme(researcher: Researcher, edit tx: Tx, id: Int) {
 // A merge takes in its two end beds and all that lie between them.
 data NewMerge is Json { name: Name, bottom_bed_id: Int, top_bed_id: Int }
 data SavedMerge is Json, Row { id: Id<Merges>, name: Text, bottom_bed_id: Int, top_bed_id: Int }
+
+// For a report, which names its scheme in the field `scheme_id`.
+pub fn merges_of(edit tx: Tx, scheme_id: Int) -> List<Merge> {
+  _ = error.check_field("scheme_id", find(edit tx, scheme_id), "isn't a scheme's id")
+  saved = tx.all<SavedMerge>("select * from {access.merges()} where scheme_id = {scheme_id}")
+  saved.map(merge => Merge {
+    name: merge.name,
+    bottom_bed_id: merge.bottom_bed_id,
+    top_bed_id: merge.top_bed_id,
+  })
+}
 
 fn list_merges(_: SignedIn<Text>, edit tx: Tx, id: Int, paging: Paging) -> Page<SavedMerge> {
   _ = error.found(find(edit tx, id))

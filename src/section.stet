@@ -15,6 +15,8 @@ pub data DugBed {
   lots: List<Lot>,
 }
 
+pub data Merge { name: Text, bottom_bed_id: Int, top_bed_id: Int }
+
 pub data Unit {
   name: Text,
   bed_ids: List<Int>,
@@ -27,7 +29,7 @@ pub data Unit {
 spec fn fossils_in(bed: DugBed) -> Int { bed.lots.sum(lot => lot.fossils) }
 
 // `beds` run from the bottom up. Their specimens are pooled before any species is counted.
-pub fn Unit.pool(name: Str, beds: [DugBed], taxonomy: Taxonomy) -> Unit {
+fn Unit.pool(name: Str, beds: [DugBed], taxonomy: Taxonomy) -> Unit {
   require not beds.is_empty()
 
   claim result.bed_ids == beds.map(bed => bed.id)
@@ -49,6 +51,30 @@ pub fn Unit.pool(name: Str, beds: [DugBed], taxonomy: Taxonomy) -> Unit {
     volume_cm3: beds.sum(bed => bed.volume_cm3),
     community,
   }
+}
+
+// Makes a unit of each merge, and of each bed that's in none. `beds` run from the bottom up.
+pub fn divide(beds: [DugBed], merges: [Merge], taxonomy: Taxonomy) -> List<Unit> {
+  // Each bed is in exactly one unit, in order, and no rock or specimen is lost or counted twice.
+  claim result.flat_map(unit => unit.bed_ids) == beds.map(bed => bed.id)
+  claim result.sum(unit => unit.volume_cm3) == beds.sum(bed => bed.volume_cm3)
+  claim result.sum(unit => unit.community.identified + unit.community.unidentified)
+    == beds.sum(bed => fossils_in(bed))
+
+  var units = List<Unit>(), start = 0
+  while start < beds.size {
+    var name = beds[start].name, end = start + 1
+    if merges.first_where(merge => merge.bottom_bed_id == beds[start].id) is some(merge) {
+      name = merge.name
+      end += beds[start..].find_where(bed => bed.id == merge.top_bed_id)
+        else panic("a merge runs upward")
+    }
+
+    units.push(Unit.pool(name, beds[start..end], taxonomy))
+    start = end
+  }
+
+  units
 }
 
 pub type Density = Decimal(2)
