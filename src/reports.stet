@@ -1,4 +1,4 @@
-// The reports. Each reads one snapshot of the database, and lists units from the bottom up.
+// The reports. Each reads one snapshot of the database.
 import format { Flat }
 import json { Json }
 import server/db { Tx }
@@ -9,10 +9,12 @@ import ./ranking
 import ./rarefaction { SampleSize, Species }
 import ./section { Density, Unit, per_cubic_meter }
 import ./taxa { Rank, Taxon }
+import ./turnover { Share }
 
 pub fn add_routes(edit router: http.Router<Text>) {
   router.query("GET /reports/abundance", report_abundance)
   router.query("GET /reports/diversity", report_diversity)
+  router.query("GET /reports/turnover", report_turnover)
 }
 
 // Without a scheme, each bed is a unit by itself.
@@ -100,6 +102,31 @@ fn diversity(units: [Unit], sample_size: SampleSize) -> DiversityReport {
       observed_species: units[at].community.species(),
       expected_species: standings[at]?.species,
       rank: standings[at]?.rank,
+    }),
+  }
+}
+
+// ## Turnover
+data TurnoverReport is Json { sample_size: Int, changes: List<Change> }
+data Change { lower: Heading, upper: Heading, skipped: List<Heading>, dissimilarity: Share }
+
+fn report_turnover(
+  _: SignedIn<Text>,
+  edit tx: Tx,
+  view: View,
+  wanted: Comparison,
+) -> TurnoverReport {
+  changes(Census.read(edit tx, view.scheme_id).units(), wanted.sample_size)
+}
+
+fn changes(units: [Unit], sample_size: SampleSize) -> TurnoverReport {
+  TurnoverReport {
+    sample_size,
+    changes: turnover.boundaries(units, sample_size).map(boundary => Change {
+      lower: heading(units[boundary.lower]),
+      upper: heading(units[boundary.upper]),
+      skipped: units[boundary.lower + 1..boundary.upper].map(unit => heading(unit)),
+      dissimilarity: boundary.dissimilarity,
     }),
   }
 }

@@ -161,3 +161,26 @@ test "thin beds that are merged are pooled, and may then be large enough to rank
     expect ann.get("/reports/abundance?scheme_id={scheme + 1}").text_at("field") == "scheme_id"
   })
 }
+
+test "the sharpest change comes first, and beds that are too small are passed over" {
+  with_server(() => {
+    ann = open_quarry()
+    _ = dig(ann, "A", 0, [marrella, marrella, olenoides, olenoides])
+    _ = dig(ann, "B", 10, [marrella, trilobita])
+    thin = dig(ann, "C", 20, [marrella])
+    thick = dig(ann, "D", 30, [ottoia, ottoia])
+    _ = dig(ann, "E", 40, [ottoia, ottoia, ottoia])
+
+    report = ann.get("/reports/turnover?sample_size=2")
+    expect column(report, "changes", "dissimilarity") == "1.0000 0.0000 0.0000"
+    expect column(report, "changes", "lower.name") == `"B" "A" "D"`
+    expect column(report, "changes", "upper.name") == `"D" "B" "E"`
+    expect column(report, "changes.0.skipped", "name") == `"C"`
+    expect ann.get("/reports/turnover?sample_size=4").int_at("changes.size") == 0
+
+    scheme = new_scheme(ann, "Coarse")
+    _ = created(post_merge(ann, scheme, thin, thick))
+    merged = ann.get("/reports/turnover?sample_size=2&scheme_id={scheme}")
+    expect column(merged, "changes", "dissimilarity") == "0.6667 0.3333 0.0000"
+  })
+}

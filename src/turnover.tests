@@ -1,0 +1,62 @@
+import ./kinds { Kind, community_of }
+
+fn change(one: [Kind], other: [Kind]) -> Share {
+  dissimilarity(community_of(one), community_of(other))
+}
+
+test "change runs from 0 for the same proportions to 1 for nothing in common" {
+  expect change([:marrella, :ottoia], [:ottoia, :marrella, :ottoia, :marrella, :unknown]) == 0.0
+  expect change([:marrella, :ottoia], [:marrella, :marrella, :marrella, :ottoia]) == 0.25
+  expect change([:marrella], [:elrathina]) == 1.0
+}
+
+test "a vaguer name isn't a change, but can't match twice or outside its group" {
+  expect change([:arthropoda, :trilobita], [:marrella, :olenoides_serratus]) == 0.0
+  expect change([:trilobita, :ottoia], [:elrathina, :olenoides_serratus]) == 0.5
+  expect change([:trilobita], [:marrella]) == 1.0
+}
+
+fn could_be_the_same(one: Kind, other: Kind) -> Bool {
+  one == other or one.is_member_of(other) or other.is_member_of(one)
+}
+
+// The textbook search for a largest matching: finds `specimen` a partner, moving others if need be.
+fn find_partner(
+  specimen: Kind,
+  others: [Kind],
+  edit partners: List<Kind?>,
+  edit tried: Set<Int>,
+) -> Bool {
+  for at, other in others {
+    if tried.has(at) or not could_be_the_same(specimen, other) { continue }
+    tried.add(at)
+    if partners[at] is some(rival) and not find_partner(rival, others, edit partners, edit tried) {
+      continue
+    }
+
+    partners[at] = specimen
+    return true
+  }
+
+  false
+}
+
+type Named = Kind where it != :unknown
+type SmallBed = List<Named> where 1 <= it.size <= 6
+
+fn repeated(specimens: SmallBed, times: Int) -> List<Kind> {
+  specimens.flat_map(kind => List.filled(times, kind))
+}
+
+test "it's the share that the best matching leaves over" (one: SmallBed, other: SmallBed) {
+  (ours, theirs) = (repeated(one, other.size), repeated(other, one.size))
+  var partners = List<Kind?>.filled(theirs.size, none)
+  for specimen in ours {
+    var tried = Set<Int>()
+    _ = find_partner(specimen, theirs, edit partners, edit tried)
+  }
+
+  left_over = Share.from_ratio(partners.count(partner => partner is none), ours.size, :half_up)
+  expect change(repeated(one, 1), repeated(other, 1)) == left_over
+  expect change(repeated(other, 7), repeated(one, 1)) == left_over
+}
