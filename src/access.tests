@@ -1,0 +1,65 @@
+import json
+import keys
+import server/access_test { Customer }
+import server/scenarios { TestClient }
+import server/test_db
+import ./helpers {
+  add_member, created, new_scheme, post_bed, post_merge, post_slab, post_specimen, post_taxon,
+  put_identification, put_other_half, test_keys, with_server,
+}
+
+with scenarios
+with Keys, keys.KeyChecks = test_keys()
+
+fn everyone_but(name: Str, role: Role) -> TestClient {
+  add_member("{name} no {role.name}", Role.all.filter(other => other != role))
+}
+
+// The whole team shares the quarry, so what's kept apart is each role's writes.
+fn set_up_team(name: Str) -> Customer {
+  lead = add_member(name)
+  base_mm = 10 * lead.get("/beds").int_at("items.size")
+  stack =
+    [0, 10, 20].map(up => created(post_bed(lead, "{name} {up}", base_mm + up, base_mm + up + 10)))
+  slab = created(post_slab(lead, "{name} slab", stack[0], 500))
+  _ = created(post_slab(lead, "{name} barren slab", stack[0], 500))
+  halves = ["a", "b"].map(half => created(post_specimen(lead, "{name} {half}", slab)))
+  taxon = created(post_taxon(lead, "{name} taxon", :species))
+  _ = created(post_taxon(lead, "{name} unused taxon", :species))
+  expect put_identification(lead, halves[0], taxon).status() == 200
+  expect put_other_half(lead, halves[0], halves[1]).status() == 200
+  counterpart = json.object().put("label", "{name} c").put("slab_id", slab)
+  first_half = created(post_specimen(lead, "{name} d", slab))
+  _ = created(lead.post("/specimens", counterpart.put("other_half_id", first_half).finish()))
+  mistake = created(post_bed(lead, "{name} mistake", base_mm + 30, base_mm + 40))
+  expect lead.delete("/beds/{mistake}").status() == 204
+
+  scheme = new_scheme(lead, "{name} scheme")
+  _ = created(post_merge(lead, scheme, stack[0], stack[1]))
+
+  no_collector = everyone_but(name, :collector)
+  no_specialist = everyone_but(name, :specialist)
+  no_researcher = everyone_but(name, :researcher)
+  Customer {
+    people: [lead, no_collector, no_specialist, no_researcher],
+    never_changes: [
+      ([no_collector], "select * from bed order by id"),
+      ([no_collector], "select * from slab order by id"),
+      ([no_collector], "select id, label, slab_id, other_half_id from specimen order by id"),
+      ([no_specialist], "select * from taxon order by id"),
+      ([no_researcher], "select * from scheme order by id"),
+      ([no_researcher], "select * from bed_merge order by id"),
+      ([no_collector, no_specialist], "select * from bed_merge where scheme_id = {scheme}"),
+    ],
+    refused: [(no_specialist, "PUT /specimens/:id/identification")],
+  }
+}
+
+// This finds each route by itself, including any that are added later.
+test "no route lets someone do the work of a role that they lack" {
+  set_time_limit(5m)
+  access_test.run(with_server, set_up_team, read_rows: test_db.rows, except: [
+    :shared("/*"),
+    :untested("/accounts/*"),  // No member may use these, which accounts.tests tries on each.
+  ])
+}
