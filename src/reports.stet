@@ -1,4 +1,5 @@
-// The reports. Each reads one snapshot of the database.
+// The reports. Each reads one snapshot of the database, and then does its sums in `compute`, so
+// that a large quarry doesn't hold up other requests.
 import format { Flat }
 import json { Json }
 import server/db { Tx }
@@ -43,10 +44,17 @@ UnitAbundance is Json { writes_null = true }
 // A group's specimens include those of its members.
 data TaxonAbundance { taxon_id: Int, name: Text, rank: Rank, specimens: Int, per_m3: Density? }
 
-fn report_abundance(_: SignedIn<Text>, edit tx: Tx, view: View) -> AbundanceReport {
+fn report_abundance(
+  _: SignedIn<Text>,
+  edit tx: Tx,
+  request: http.Request,
+  view: View,
+) -> AbundanceReport {
   census = Census.read(edit tx, view.scheme_id)
-  taxa = Map.of(census.taxa, taxon => (taxon.id.value, taxon))
-  AbundanceReport { units: census.units().map(unit => abundance(unit, taxa)) }
+  request.compute(() => {
+    taxa = Map.of(census.taxa, taxon => (taxon.id.value, taxon))
+    AbundanceReport { units: census.units().map(unit => abundance(unit, taxa)) }
+  })
 }
 
 fn abundance(unit: Unit, taxa: Map<Int, Taxon>) -> UnitAbundance {
@@ -86,10 +94,12 @@ UnitDiversity is Json { writes_null = true }
 fn report_diversity(
   _: SignedIn<Text>,
   edit tx: Tx,
+  request: http.Request,
   view: View,
   wanted: Comparison,
 ) -> DiversityReport {
-  diversity(Census.read(edit tx, view.scheme_id).units(), wanted.sample_size)
+  census = Census.read(edit tx, view.scheme_id)
+  request.compute(() => diversity(census.units(), wanted.sample_size))
 }
 
 fn diversity(units: [Unit], sample_size: SampleSize) -> DiversityReport {
@@ -113,10 +123,12 @@ data Change { lower: Heading, upper: Heading, skipped: List<Heading>, dissimilar
 fn report_turnover(
   _: SignedIn<Text>,
   edit tx: Tx,
+  request: http.Request,
   view: View,
   wanted: Comparison,
 ) -> TurnoverReport {
-  changes(Census.read(edit tx, view.scheme_id).units(), wanted.sample_size)
+  census = Census.read(edit tx, view.scheme_id)
+  request.compute(() => changes(census.units(), wanted.sample_size))
 }
 
 fn changes(units: [Unit], sample_size: SampleSize) -> TurnoverReport {

@@ -1,0 +1,192 @@
+#!/usr/bin/env python3
+"""Loads a large random quarry, and checks the built server's reports against exact arithmetic.
+
+Set SPECIMENS and BEDS to try other sizes.
+"""
+import json
+import os
+import random
+import shutil
+import subprocess
+import sys
+import time
+import urllib.request
+from collections import Counter, defaultdict
+from fractions import Fraction
+from math import comb
+
+SPECIMENS = int(os.environ.get("SPECIMENS", 200_000))
+BEDS = int(os.environ.get("BEDS", 200))
+SAMPLE_SIZE = 300
+ADMIN_TOKEN = "the administrator's token for this script"
+RANKS = {"phylum": 12, "class": 30, "family": 80, "genus": 200, "species": 400}
+
+
+def call(method, path, body=None, token=ADMIN_TOKEN):
+    request = urllib.request.Request(
+        os.environ["URL"] + path,
+        method=method,
+        data=None if body is None else json.dumps(body).encode(),
+        headers={"Authorization": f"Bearer {token}", "Content-Type": "application/json"},
+    )
+    with urllib.request.urlopen(request, timeout=120) as reply:
+        text = reply.read()
+    return json.loads(text, parse_float=Fraction) if text.startswith(b"{") else None
+
+
+def wait_until_up():
+    for _ in range(600):
+        try:
+            return call("GET", "/healthz")
+        except OSError:
+            time.sleep(0.1)
+    sys.exit("the server didn't start")
+
+
+class Quarry:
+    """Rows for the database, and the fossils that they stand for."""
+
+    def __init__(self, rng):
+        self.taxa, self.ancestors = [], {}
+        for rank, count in RANKS.items():
+            broader = list(self.ancestors)
+            for _ in range(count):
+                taxon = len(self.taxa) + 1
+                parent = rng.choice(broader) if broader else None
+                self.ancestors[taxon] = [parent] + self.ancestors[parent] if parent else []
+                self.taxa.append((taxon, f"Taxon {taxon}", rank, parent))
+
+        self.beds = [(bed, f"Bed {bed}", 10 * bed, 10 * bed + 10) for bed in range(1, BEDS + 1)]
+        self.slabs, self.specimens = [], []
+        self.volumes, self.fossils = Counter(), defaultdict(Counter)
+        effort = [rng.random() ** 3 for _ in self.beds]
+        for (bed, *_), share in zip(self.beds, effort):
+            self.dig(rng, bed, round(SPECIMENS * share / sum(effort)))
+
+    def dig(self, rng, bed, count):
+        first_slab = len(self.slabs) + 1
+        for slab in range(first_slab, first_slab + 1 + count // 20):
+            volume = rng.randint(100, 50_000)
+            self.slabs.append((slab, f"Slab {slab}", bed, volume, 1))
+            self.volumes[bed] += volume
+
+        names = [None, *self.ancestors]
+        weights = [rng.random() ** 8 for _ in names]
+        for taxon in rng.choices(names, weights, k=count):
+            self.fossils[bed][taxon] += 1
+            halves = [taxon]
+            if rng.random() < 0.2:  # It has a second half, which may be named less precisely.
+                halves.append(rng.choice([None, taxon, *self.ancestors.get(taxon, [])]))
+                rng.shuffle(halves)
+
+            ids = [len(self.specimens) + 1 + at for at in range(len(halves))]
+            others = ids[::-1] if len(ids) == 2 else [None]
+            for half, name, other in zip(ids, halves, others):
+                slab = rng.randint(first_slab, len(self.slabs))
+                self.specimens.append((half, f"ROM {half}", slab, 1, name, other))
+
+    def load(self):
+        script = []
+        for table, rows in [
+            ("taxon (id, name, rank, parent_id)", self.taxa),
+            ("bed (id, name, base_mm, top_mm)", self.beds),
+            ("slab (id, label, bed_id, volume_cm3, logged_by)", self.slabs),
+            ("specimen (id, label, slab_id, logged_by, taxon_id, other_half_id)", self.specimens),
+        ]:
+            script.append(f"copy {table} from stdin with (null 'None');")
+            script += ["\t".join(map(str, row)) for row in rows] + ["\\."]
+            script.append(f"select setval('{table.split()[0]}_id_seq', {len(rows)});")
+
+        command = ["psql", "-Xq", "-v", "ON_ERROR_STOP=1", os.environ["DATABASE_URL"]]
+        text = "\n".join(script + ["analyze taxon, bed, slab, specimen;"])
+        subprocess.run(command, input=text, text=True, check=True, stdout=subprocess.DEVNULL)
+
+
+def report(path):
+    started = time.monotonic()
+    reply = call("GET", f"/reports/{path}")
+    print(f"{path}: {time.monotonic() - started:.2f} s with its parsing")
+    return reply
+
+
+def check_unit(quarry, bed_ids, abundance, diversity):
+    assert abundance["bed_ids"] == diversity["bed_ids"] == bed_ids
+    named = sum((quarry.fossils[bed] for bed in bed_ids), Counter())
+    volume = sum(quarry.volumes[bed] for bed in bed_ids)
+    specimens = sum(named.values())
+    assert (abundance["specimens"], abundance["volume_cm3"]) == (specimens, volume)
+    assert abs(abundance["per_m3"] - Fraction(specimens * 10**6, volume)) <= Fraction(1, 200)
+
+    total = specimens - named.pop(None, 0)
+    members = Counter()
+    for taxon, count in named.items():
+        members.update(dict.fromkeys(quarry.ancestors[taxon], count))
+    assert {row["taxon_id"]: row["specimens"] for row in abundance["taxa"]} == named + members
+    assert diversity["observed_species"] == sum(taxon not in members for taxon in named)
+
+    if total < SAMPLE_SIZE:
+        assert diversity["expected_species"] is None and diversity["rank"] is None
+        return
+
+    samples_that_gain = sum(
+        comb(total - members[taxon], SAMPLE_SIZE)
+        - comb(total - members[taxon] - count, SAMPLE_SIZE)
+        for taxon, count in named.items()
+    )
+    exact = Fraction(samples_that_gain, comb(total, SAMPLE_SIZE))
+    assert abs(diversity["expected_species"] - exact) <= Fraction(1, 20_000) + Fraction(1, 10**8)
+
+
+def check_reports(quarry, runs, query):
+    abundance = report(f"abundance?{query}")["units"]
+    diversity = report(f"diversity?sample_size={SAMPLE_SIZE}&{query}")["units"]
+    for unit in zip(runs, abundance, diversity, strict=True):
+        check_unit(quarry, *unit)
+
+    ranked = [unit for unit in diversity if unit["rank"] is not None]
+    scores = sorted((unit["expected_species"] for unit in ranked), reverse=True)
+    assert ranked
+    assert all(unit["rank"] == 1 + scores.index(unit["expected_species"]) for unit in ranked)
+
+    changes = report(f"turnover?sample_size={SAMPLE_SIZE}&{query}")["changes"]
+    compared = sorted((each["lower"]["bed_ids"], each["upper"]["bed_ids"]) for each in changes)
+    assert compared == [(low["bed_ids"], up["bed_ids"]) for low, up in zip(ranked, ranked[1:])]
+    shares = [change["dissimilarity"] for change in changes]
+    assert shares == sorted(shares, reverse=True) and all(0 <= share <= 1 for share in shares)
+
+
+def check_server():
+    wait_until_up()
+    account = call("POST", "/accounts", {"name": "Ann", "roles": ["collector", "researcher"]})
+    token = call("POST", f"/accounts/{account['id']}/token")["token"]
+    quarry = Quarry(random.Random(505))
+    quarry.load()
+
+    beds = list(range(1, BEDS + 1))
+    check_reports(quarry, [[bed] for bed in beds], "")
+
+    scheme = call("POST", "/schemes", {"name": "All but the top"}, token)["id"]
+    merge = {"name": "Most", "bottom_bed_id": 1, "top_bed_id": BEDS - 1}
+    call("POST", f"/schemes/{scheme}/merges", merge, token)
+    check_reports(quarry, [beds[:-1], beds[-1:]], f"scheme_id={scheme}")
+
+    # Writes have to stay quick too, although the database checks its rules on each.
+    started = time.monotonic()
+    half = call("POST", "/specimens", {"label": "Part", "slab_id": 1}, token)["id"]
+    call("POST", "/specimens", {"label": "Counterpart", "slab_id": 1, "other_half_id": half}, token)
+    call("PATCH", "/slabs/1", {"volume_cm3": 77}, token)
+    call("DELETE", f"/specimens/{half}", token=token)
+    print(f"four writes: {time.monotonic() - started:.2f} s")
+
+
+if not shutil.which("psql"):
+    with open(os.environ["SKIP_FILE"], "w") as reason:
+        reason.write("psql isn't installed")
+    sys.exit()
+
+server = subprocess.Popen([os.environ["PROGRAM"]], env={**os.environ, "ADMIN_TOKEN": ADMIN_TOKEN})
+try:
+    check_server()
+finally:
+    server.terminate()
+    server.wait()
