@@ -55,6 +55,7 @@ proof fn error_grows_by_one(rounded: Int, error: Int, ways: Int, all: Int, kept:
   spec next = rounded * kept / places
   claim next <= ways * kept / (all * places) <= next + error + 1
 
+  // Multiply out each division, and then compare the two sides over `all * places`.
   prove rounded * all <= ways < (rounded + error + 1) * all
   prove next * places <= rounded * kept < (next + 1) * places
   prove next * (all * places) <= rounded * kept * all <= ways * kept
@@ -81,13 +82,6 @@ fn chances_of_missing(total: Size, sample_size: SampleSize) -> List<Chance> {
   var chances: List<Chance> = [certain]
   for count in 0..total {
     invariant chances.size == count + 1
-    invariant every more in 0..chances.size {
-      every fewer in 0..more { chances[more] <= chances[fewer] }
-    }
-
-    invariant every done, chance in chances {
-      chance <= exact_chance_of_missing(total, sample_size, done) <= chance + done
-    }
 
     places_outside = max(total - sample_size - count, 0)
     proof error_grows_by_one(

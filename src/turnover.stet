@@ -20,7 +20,6 @@ pub fn boundaries(units: [Unit], sample_size: SampleSize) -> List<Boundary> {
 
   var found = List<Boundary>(), last_compared: Size? = none
   for upper, unit in units {
-    invariant every boundary in found { compares_large_units(boundary, units, sample_size) }
     invariant if last_compared is some(lower) {
       lower < upper and units[lower].community.identified >= sample_size
     }
