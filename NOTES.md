@@ -29,3 +29,21 @@
 6. Abundance is measured against all the rock that was split, including slabs with no fossils.
 7. Only collectors change the field records, only specialists identify, and nobody else edits a
    researcher's merges.
+
+## Other rules
+- Names and labels have 1 to 100 characters and no stray spaces. Those of beds, slabs, specimens and
+  taxa are unique, ignoring case, and so are the names of one researcher's schemes.
+- Beds may touch or leave gaps, but can't overlap. Heights are within 10 km of the datum, and a
+  slab is from 1 cm³ to 1,000 m³.
+- Any collector may correct any field record, and any specialist any identification. Only the latest
+  identification of each half is kept.
+- A record that others refer to can't be deleted. Deleting one half of a fossil leaves the other as
+  a specimen by itself, and deleting a scheme deletes its merges.
+- A correction is refused if it would put a fossil's halves in two beds. To move facing slabs,
+  separate their pairs, move them, and pair them again.
+- A merge may take beds of any thickness, and takes in any bed that's later logged between its ends.
+- A bed's heights can't be corrected in a way that turns a merge over or makes two overlap, and a
+  merge's end bed can't be deleted. The scheme's author has to remove the merge first. If they've
+  left, the administrator can issue a token for their account.
+- Ranks go by the expected species as reported, to four places, so beds that show the same score
+  share a rank.

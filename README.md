@@ -1,4 +1,105 @@
 # Fossil diversity by bed
 
-An HTTP service on Postgres that compares the fossil communities of a quarry's beds at equal sample
-sizes. SPEC.md is the brief, and NOTES.md has the rules.
+An HTTP service on Postgres for a quarry team. Collectors log beds, slabs and specimens, and
+specialists identify them. It reports abundance per volume, ranks beds by the species expected in
+samples of one size, and shows where the community changes most sharply. Researchers can merge thin
+beds for any report. SPEC.md is the brief, and NOTES.md has the rules and the open questions.
+
+## Running it
+Build it with `stet build`, which writes tmp/main. It needs Postgres 14 or later, and makes its own
+tables.
+
+    export ADMIN_TOKEN=$(openssl rand -hex 16)
+    kit/bin/with-database tmp/main &
+
+That starts a development database. To use your own, set `DATABASE_URL` and run the program by
+itself. It listens on 127.0.0.1:8080, unless you set `HOST` and `PORT`, and `HOSTS` lists the names
+that it answers to. Once it's up:
+
+    api() { path=$1; shift; curl -s "127.0.0.1:8080$path" -H "Authorization: Bearer $TOKEN" "$@"; echo; }
+    TOKEN=$ADMIN_TOKEN
+    api /accounts --json '{"name": "Ann", "roles": ["collector", "specialist", "researcher"]}'
+    TOKEN=$(api /accounts/1/token -X POST | cut -d '"' -f 4)
+
+    api /beds --json '{"name": "Great Marrella", "base_mm": 0, "top_mm": 40}'
+    api /slabs --json '{"label": "WQ-1", "bed_id": 1, "volume_cm3": 20000}'
+    api /specimens --json '{"label": "1a", "slab_id": 1}'
+    api /specimens --json '{"label": "1b", "slab_id": 1, "other_half_id": 1}'
+    api /taxa --json '{"name": "Marrella splendens", "rank": "species"}'
+    api /specimens/2/identification -X PUT --json '{"taxon_id": 1}'
+    api '/reports/diversity?sample_size=1'
+
+The two halves are one specimen, so the last reply is:
+
+    {"sample_size":1,"units":[{"name":"Great Marrella","bed_ids":[1],"base_mm":0,"top_mm":40,
+    "identified":1,"observed_species":1,"expected_species":1.0000,"rank":1}]}
+
+## Records
+Every request but `GET /healthz` needs a bearer token. Anyone on the team may read anything but the
+accounts, and each write takes a role. A `?` marks what may be left out.
+
+| Who | Route | Fields |
+|-|-|-|
+| Administrator | `POST /accounts`, `PUT /accounts/:id/roles` | `name` (when adding), `roles` |
+| | `POST` or `DELETE /accounts/:id/token` | |
+| Collector | `POST /beds` | `name`, `base_mm`, `top_mm` (heights above your datum) |
+| | `POST /slabs` | `label`, `bed_id`, `volume_cm3`. Log barren slabs too |
+| | `POST /specimens` | `label`, `slab_id`, `other_half_id?` |
+| | `PUT` or `DELETE /specimens/:id/other_half` | `other_half_id` (to pair) |
+| Specialist | `POST /taxa` | `name`, `rank`, `parent_id?` |
+| | `PUT /specimens/:id/identification` | `taxon_id`, or null to withdraw it |
+| Researcher | `POST /schemes` | `name` |
+| | `POST /schemes/:id/merges` | `name`, `bottom_bed_id`, `top_bed_id` |
+
+- A rank is kingdom, phylum, subphylum, class, order, family, genus or species. A taxon's parent may
+  be of any broader rank.
+- Beds, slabs, specimens and taxa take `PATCH` and `DELETE` at `/…/:id`. Schemes and merges take
+  `DELETE`, from their author.
+- `GET` lists each kind as `{"items": […], "next": …}`, and takes `limit` and `after`. Slabs can be
+  filtered by `bed_id`, and specimens by `slab_id`, `taxon_id` or `identified=false`.
+- `GET /specimens/:id` shows both halves of a fossil, and the taxon that it's `counted_as`.
+- A write that's sent again with the same `Idempotency-Key` header is done only once.
+
+## Reports
+A *unit* is a bed, or a merge if you add `scheme_id` to the query. Units are listed from the bottom up.
+
+- **`GET /reports/abundance`** gives each unit's specimens and `per_m3`, in all and for each taxon.
+  A group's figure includes its members. `per_m3` is null if no rock has been split.
+- **`GET /reports/diversity?sample_size=N`** gives the species that were seen, the number expected
+  among N identified specimens drawn at random, and a rank, where 1 is richest. The last two are
+  null for a unit with fewer than N identified specimens.
+- **`GET /reports/turnover?sample_size=N`** compares each unit that's large enough with the next such
+  one up, sharpest change first, and names any that it `skipped` between them. `dissimilarity` is 0
+  for the same proportions and 1 for nothing in common. It uses all of a unit's identified
+  specimens, and chance alone raises it for small units, so choose an N that you trust.
+
+With 2 million specimens in 1,000 beds, each report took 2 to 4 seconds, and the server 125 MB.
+
+## What's proved, and what's tested
+Proved, for every call that returns:
+- A fossil takes the more precise of its halves' names if they agree, or else the narrowest group
+  that holds both. It doesn't matter which half comes first.
+- Specimens that are added to a community count once for their taxon and each group that holds it,
+  and for no other. A name adds a species only if no specimen is counted as one of its members.
+- Expected species is within 0.00005 of the hypergeometric formula's exact value, plus about
+  10⁻¹⁸ for each specimen at each rank. A sample of the whole unit gives the species that were seen.
+- A unit is unranked exactly when it has too few identified specimens. A higher score always ranks
+  ahead, and equal scores tie. Turnover never compares a unit that's too small.
+- However beds are merged, each is in exactly one unit, and the totals of rock and specimens stay
+  the same.
+- A count per cubic meter is right to the nearest hundredth.
+
+Kept by the database on every write: halves are paired one to one and share a bed, beds don't
+overlap, nor do a scheme's merges, and no group contains itself.
+
+Only tested:
+- The SQL that counts a pair once and sums the rock, finding the groups that hold a taxon, choosing
+  which beds a merge takes, and writing the replies. A script checks abundance and diversity against
+  exact arithmetic, on 200,000 specimens.
+- That the formula is the mean over all possible samples, by drawing every one from small beds.
+- Dissimilarity, against a plain search for the best matching, and the order of the changes.
+- Roles, tokens, retries, and writes that race.
+
+The sums are in src/taxonomy, community, section, rarefaction, ranking and turnover, which use no
+database. src/census reads their input, src/database has the tables, and src/access says who may
+write to each.
