@@ -145,10 +145,26 @@ pub Specimens is row_ids.Table {
 }
 
 pub fn specimens() -> sql.Rows<Specimens> { Specimens.rows().read_only() }
-pub fn specimens_to_edit(_: Collector) -> sql.Writable<Specimens, sql.Everyone> { Specimens.rows() }
+
+// Two roles write to this table, and a write fails with 403 if it changes the other's columns. Each
+// subquery sees the row as it was before the write, and finds nothing for a new one.
+pub fn specimens_to_edit(_: Collector) -> sql.Writable<Specimens, sql.Everyone> {
+  Specimens.rows().restrict_to("true", after_write: """
+    taxon_id is not distinct from
+      (select was.taxon_id from {specimens()} was where was.id = specimen.id)
+    and identified_by is not distinct from
+      (select was.identified_by from {specimens()} was where was.id = specimen.id)
+    """)
+}
 
 pub fn specimens_to_identify(_: Specialist) -> sql.Writable<Specimens, sql.Everyone> {
-  Specimens.rows()
+  Specimens.rows().restrict_to("true", after_write: """
+    exists (
+      select 1 from {specimens()} was
+      where was.id = specimen.id
+        and (was.label, was.slab_id, was.other_half_id, was.logged_by) is not distinct from
+          (specimen.label, specimen.slab_id, specimen.other_half_id, specimen.logged_by))
+    """)
 }
 
 // ## Schemes

@@ -1,6 +1,7 @@
 import json
 import keys
 import server/access_test { Customer }
+import server/db
 import server/scenarios { TestClient }
 import server/test_db
 import ./helpers {
@@ -26,16 +27,29 @@ fn set_up_team(name: Str) -> Customer {
   halves = ["a", "b"].map(half => created(post_specimen(lead, "{name} {half}", slab)))
   taxon = created(post_taxon(lead, "{name} taxon", :species))
   _ = created(post_taxon(lead, "{name} unused taxon", :species))
-  expect put_identification(lead, halves[0], taxon).status() == 200
   expect put_other_half(lead, halves[0], halves[1]).status() == 200
   counterpart = json.object().put("label", "{name} c").put("slab_id", slab)
   first_half = created(post_specimen(lead, "{name} d", slab))
-  _ = created(lead.post("/specimens", counterpart.put("other_half_id", first_half).finish()))
+  last = created(lead.post("/specimens", counterpart.put("other_half_id", first_half).finish()))
+  for specimen in halves[0]..=last {
+    expect put_identification(lead, specimen, taxon).status() == 200
+  }
+
   mistake = created(post_bed(lead, "{name} mistake", base_mm + 30, base_mm + 40))
   expect lead.delete("/beds/{mistake}").status() == 204
 
   scheme = new_scheme(lead, "{name} scheme")
   _ = created(post_merge(lead, scheme, stack[0], stack[1]))
+
+  // A collector may add or delete a specimen, so this lists only those whose identification isn't
+  // the one that was given above.
+  lead_id = lead.get("/specimens/{last}").int_at("specimen.logged_by")
+  changed_identifications: Sql = """
+    select id from specimen
+    where id between {halves[0]} and {last}
+      and (taxon_id, identified_by) is distinct from ({taxon}, {lead_id})
+    order by id
+    """
 
   no_collector = everyone_but(name, :collector)
   no_specialist = everyone_but(name, :specialist)
@@ -45,10 +59,15 @@ fn set_up_team(name: Str) -> Customer {
     never_changes: [
       ([no_collector], "select * from bed order by id"),
       ([no_collector], "select * from slab order by id"),
-      ([no_collector], "select id, label, slab_id, other_half_id from specimen order by id"),
+      (
+        [no_collector],
+        "select id, label, slab_id, other_half_id, logged_by from specimen order by id",
+      ),
       ([no_specialist], "select * from taxon order by id"),
+      ([no_specialist], changed_identifications),
       ([no_researcher], "select * from scheme order by id"),
       ([no_researcher], "select * from bed_merge order by id"),
+      ([no_collector, no_specialist], "select * from scheme where id = {scheme}"),
       ([no_collector, no_specialist], "select * from bed_merge where scheme_id = {scheme}"),
     ],
     refused: [(no_specialist, "PUT /specimens/:id/identification")],
@@ -62,4 +81,55 @@ test "no route lets someone do the work of a role that they lack" {
     :shared("/*"),
     :untested("/accounts/*"),  // No member may use these, which accounts.tests tries on each.
   ])
+}
+
+// Runs `check` on a database in which Ann has logged specimens 1 and 2, and identified the first.
+fn with_two_specimens(check: fn()) {
+  with_server(() => {
+    (ann, _) = (add_member("ann"), add_member("bo"))
+    bed = created(post_bed(ann, "A", 0, 10))
+    for number in 1..=2 {
+      _ = created(
+        post_specimen(ann, "ROM {number}", created(post_slab(ann, "S{number}", bed, 500)))
+      )
+    }
+
+    expect put_identification(ann, 1, created(post_taxon(ann, "Ottoia", :genus))).status() == 200
+    check()
+  })
+}
+
+fn is_forbidden(write: fn() -> Int fails error.Error) -> Bool {
+  _ = write() catch error.Error { status: 403, .. } { return true }
+  false
+}
+
+// No route sends these statements. They stand for a slip in one that's written later.
+test "a collector's statement can't make, change or withdraw an identification" {
+  with_two_specimens(() => with db.Pool = db.new_pool(), db.Db = test_db.of_scene() {
+    rows = specimens_to_edit(Collector { account_id: 1 })
+    expect not is_forbidden(() => db.execute("update {rows} set slab_id = 2"))
+    expect is_forbidden(() => db.execute("update {rows} set taxon_id = null"))
+    expect is_forbidden(() => db.execute("update {rows} set taxon_id = 1"))
+    expect is_forbidden(() => db.execute("update {rows} set identified_by = 2"))
+    expect is_forbidden(
+      () => db.execute(
+        "insert into {rows} (label, slab_id, logged_by, taxon_id) values ('c', 1, 1, 1)"
+      )
+    )
+  })
+}
+
+test "a specialist's statement can't add or change a field record" {
+  with_two_specimens(() => with db.Pool = db.new_pool(), db.Db = test_db.of_scene() {
+    rows = specimens_to_identify(Specialist { account_id: 1 })
+    expect not is_forbidden(() => db.execute("update {rows} set taxon_id = 1, identified_by = 2"))
+    expect is_forbidden(() => db.execute("update {rows} set label = lower(label)"))
+    expect is_forbidden(() => db.execute("update {rows} set slab_id = 2"))
+    expect is_forbidden(() => db.execute("update {rows} set logged_by = 2"))
+    expect is_forbidden(() => db.execute("update {rows} set other_half_id = 3 - id"))
+    expect is_forbidden(
+      () => db.execute("insert into {rows} (label, slab_id, logged_by) values ('c', 1, 1)")
+    )
+  })
 }

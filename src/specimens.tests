@@ -121,6 +121,24 @@ test "a fossil counts as what its halves agree on, and each keeps its own name" 
   })
 }
 
+test "a collector's corrections leave an identification as it was" {
+  with_server(() => {
+    (ann, sam) = (add_member("ann", [:collector]), add_member("sam", [:specialist]))
+    log_specimens(ann, 2)
+    expect created(post_slab(ann, "S2", 1, 500)) == 2
+    taxon = created(post_taxon(sam, "Ottoia prolifica", :species))
+    expect put_identification(sam, 1, taxon).status() == 200
+
+    expect ann.patch("/specimens/1", `{"label":"ROM 1a","slab_id":2}`).status() == 200
+    expect put_other_half(ann, 1, 2).status() == 200
+    expect ann.delete(each("/specimens/2", "/specimens/1/other_half")).status() == 204
+
+    fossil = ann.get("/specimens/1")
+    expect fossil.int_at("specimen.taxon_id") == taxon
+    expect fossil.int_at("specimen.identified_by") == 2
+  })
+}
+
 test "no pairing or correction leaves a fossil's halves in two beds" {
   with_server(() => {
     ann = add_member("ann")
