@@ -5,8 +5,8 @@ import server/db
 import server/scenarios { TestClient }
 import server/test_db
 import ./helpers {
-  add_member, created, new_scheme, post_bed, post_merge, post_slab, post_specimen, post_taxon,
-  put_identification, put_other_half, test_keys, with_server,
+  add_member, admin, created, new_scheme, post_bed, post_merge, post_slab, post_specimen,
+  post_taxon, put_identification, put_other_half, test_keys, with_server,
 }
 
 with scenarios
@@ -16,8 +16,18 @@ fn everyone_but(name: Str, role: Role) -> TestClient {
   add_member("{name} no {role.name}", Role.all.filter(other => other != role))
 }
 
+// Returns someone who had every role, until their token was revoked.
+fn former_member(name: Str) -> TestClient {
+  member = add_member("{name} left")
+  id = admin().get("/accounts").int_at("items.size")
+  expect admin().delete("/accounts/{id}/token").status() == 204
+  member
+}
+
 // The whole team shares the quarry, so what's kept apart is each role's writes.
 fn set_up_team(name: Str) -> Customer {
+  // The test replaces and revokes the first account's token, which would sign the lead out.
+  leaver = former_member(name)
   lead = add_member(name)
   base_mm = 10 * lead.get("/beds").int_at("items.size")
   stack =
@@ -56,7 +66,10 @@ fn set_up_team(name: Str) -> Customer {
   no_researcher = everyone_but(name, :researcher)
   Customer {
     people: [lead, no_collector, no_specialist, no_researcher],
+    staff: [admin()],
+    staff_only: ["/accounts/*"],
     never_changes: [
+      ([lead], "select account::text from account order by id"),
       ([no_collector], "select * from bed order by id"),
       ([no_collector], "select * from slab order by id"),
       (
@@ -70,17 +83,17 @@ fn set_up_team(name: Str) -> Customer {
       ([no_collector, no_specialist], "select * from scheme where id = {scheme}"),
       ([no_collector, no_specialist], "select * from bed_merge where scheme_id = {scheme}"),
     ],
-    refused: [(no_specialist, "PUT /specimens/:id/identification")],
+    refused: [
+      (no_specialist, "PUT /specimens/:id/identification"),
+      (leaver, "GET /* except /healthz"),
+    ],
   }
 }
 
 // This finds each route by itself, including any that are added later.
 test "no route lets someone do the work of a role that they lack" {
   set_time_limit(5m)
-  access_test.run(with_server, set_up_team, read_rows: test_db.rows, except: [
-    :shared("/*"),
-    :untested("/accounts/*"),  // No member may use these, which accounts.tests tries on each.
-  ])
+  access_test.run(with_server, set_up_team, read_rows: test_db.rows, except: [:shared("/*")])
 }
 
 // Runs `check` on a database in which Ann has logged specimens 1 and 2, and identified the first.
