@@ -1,9 +1,11 @@
 import json
 import keys
 import server/access_test { Customer }
-import server/db
+import server/db { Schema }
 import server/scenarios { TestClient }
 import server/test_db
+import ./database
+import ./main
 import ./helpers {
   add_member, admin, created, new_scheme, post_bed, post_merge, post_slab, post_specimen,
   post_taxon, put_identification, put_other_half, test_keys, with_server,
@@ -37,29 +39,16 @@ fn set_up_team(name: Str) -> Customer {
   halves = ["a", "b"].map(half => created(post_specimen(lead, "{name} {half}", slab)))
   taxon = created(post_taxon(lead, "{name} taxon", :species))
   _ = created(post_taxon(lead, "{name} unused taxon", :species))
+  expect put_identification(lead, halves[0], taxon).status() == 200
   expect put_other_half(lead, halves[0], halves[1]).status() == 200
   counterpart = json.object().put("label", "{name} c").put("slab_id", slab)
   first_half = created(post_specimen(lead, "{name} d", slab))
-  last = created(lead.post("/specimens", counterpart.put("other_half_id", first_half).finish()))
-  for specimen in halves[0]..=last {
-    expect put_identification(lead, specimen, taxon).status() == 200
-  }
-
+  _ = created(lead.post("/specimens", counterpart.put("other_half_id", first_half).finish()))
   mistake = created(post_bed(lead, "{name} mistake", base_mm + 30, base_mm + 40))
   expect lead.delete("/beds/{mistake}").status() == 204
 
   scheme = new_scheme(lead, "{name} scheme")
   _ = created(post_merge(lead, scheme, stack[0], stack[1]))
-
-  // A collector may add or delete a specimen, so this lists only those whose identification isn't
-  // the one that was given above.
-  lead_id = lead.get("/specimens/{last}").int_at("specimen.logged_by")
-  changed_identifications: Sql = """
-    select id from specimen
-    where id between {halves[0]} and {last}
-      and (taxon_id, identified_by) is distinct from ({taxon}, {lead_id})
-    order by id
-    """
 
   no_collector = everyone_but(name, :collector)
   no_specialist = everyone_but(name, :specialist)
@@ -77,7 +66,7 @@ fn set_up_team(name: Str) -> Customer {
         "select id, label, slab_id, other_half_id, logged_by from specimen order by id",
       ),
       ([no_specialist], "select * from taxon order by id"),
-      ([no_specialist], changed_identifications),
+      ([no_specialist], "select * from identification_write order by specimen_id"),
       ([no_researcher], "select * from scheme order by id"),
       ([no_researcher], "select * from bed_merge order by id"),
       ([no_collector, no_specialist], "select * from scheme where id = {scheme}"),
@@ -90,10 +79,28 @@ fn set_up_team(name: Str) -> Customer {
   }
 }
 
+// The lead tries each route first, so if one erases an identification, there's none left by the
+// time that a collector tries it. These triggers note the write even if it changes nothing.
+const watch_identifications: Sql = """
+  create table identification_write (specimen_id bigint not null);
+  create function note_identification() returns trigger language plpgsql
+    as 'begin insert into identification_write values (new.id); return null; end';
+  create trigger identified after update of taxon_id, identified_by on specimen
+    for each row execute function note_identification();
+  create trigger added_identified after insert on specimen
+    for each row when (new.taxon_id is not null) execute function note_identification()
+  """
+
+fn with_watched_server(scene: fn()) {
+  test_db.run(main.main, database.Migrations.steps, inserts: [watch_identifications], scene)
+}
+
 // This finds each route by itself, including any that are added later.
 test "no route lets someone do the work of a role that they lack" {
   set_time_limit(5m)
-  access_test.run(with_server, set_up_team, read_rows: test_db.rows, except: [:shared("/*")])
+  access_test.run(with_watched_server, set_up_team, read_rows: test_db.rows, except: [
+    :shared("/*"),
+  ])
 }
 
 // Runs `check` on a database in which Ann has logged specimens 1 and 2, and identified the first.
