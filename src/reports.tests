@@ -62,6 +62,19 @@ test "abundance is measured against all the rock that was split" {
   })
 }
 
+test "slabs of equal volume each count once, however many specimens they have" {
+  with_server(() => {
+    ann = open_quarry()
+    bed = dig(ann, "A", 0, [marrella, marrella, ottoia])
+    for label in ["Barren", "Also barren"] { _ = created(post_slab(ann, label, bed, 10_000)) }
+    _ = dig(ann, "B", 10, [ottoia])
+
+    report = ann.get("/reports/abundance")
+    expect column(report, "units", "volume_cm3") == "30000 10000"
+    expect column(report, "units", "per_m3") == "100.00 100.00"
+  })
+}
+
 test "two halves count as one specimen, under the more precise name" {
   with_server(() => {
     ann = open_quarry()

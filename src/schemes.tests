@@ -78,6 +78,24 @@ test "other researchers can see a scheme, but not change it" {
   })
 }
 
+test "a deletion takes only the merge or the scheme that its path names" {
+  with_server(() => {
+    ann = five_beds()
+    (fine, coarse) = (new_scheme(ann, "Fine"), new_scheme(ann, "Coarse"))
+    (lower, upper) = (created(post_merge(ann, fine, 1, 2)), created(post_merge(ann, fine, 3, 4)))
+    whole = created(post_merge(ann, coarse, 1, 5))
+    expect ann.delete("/schemes/{fine}/merges/{whole}").status() == 404
+
+    expect ann.delete("/schemes/{fine}/merges/{lower}").status() == 204
+    left = ann.get("/schemes/{fine}/merges")
+    expect left.int_at("items.size") == 1 and left.int_at("items.0.id") == upper
+
+    expect ann.delete("/schemes/{fine}").status() == 204
+    expect ann.get("/schemes/{fine}/merges").status() == 404
+    expect ann.get("/schemes/{coarse}/merges").int_at("items.0.id") == whole
+  })
+}
+
 test "of two overlapping merges that are sent at once, only one is added" {
   with_server(() => {
     ann = five_beds()
