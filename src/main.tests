@@ -1,0 +1,204 @@
+// Two members make random writes to the server and to a plain model, which have to stay in step.
+import json { Json }
+import keys
+import random { Rng }
+import sim
+import server/scenarios { Reply, TestClient }
+import ./helpers { add_member, put_other_half, test_keys, with_server }
+import ./model { Bed, Merge, Quarry, Scheme, Slab, Specimen, Taxon }
+import ./taxa { Rank }
+
+with scenarios
+with Keys, keys.KeyChecks = test_keys()
+
+// One request. A `write_` function sends it, and changes the model whether or not it's allowed.
+data Write { client: TestClient, account_id: Int, verb: Verb, name: Text }
+type Verb = add | correct | delete
+
+// The server never gives out this id.
+const no_such_id = 0
+
+fn pick<T>(edit rng: Rng, records: Map<Int, T>) -> Int {
+  if rng.chance(0.05) { no_such_id } else { rng.choice(records.keys()) else no_such_id }
+}
+
+fn pick_or_none<T>(edit rng: Rng, records: Map<Int, T>, chance_of_none: F64) -> Int? {
+  if rng.chance(chance_of_none) { none } else { pick(edit rng, records) }
+}
+
+fn new_id(reply: Reply) -> Int {
+  if reply.status() == 201 { reply.int_at("id") } else { -1 }
+}
+
+// For the records whose fields are all sent in one body.
+fn write_record<T: Json>(
+  write: Write,
+  edit rng: Rng,
+  path: Str,
+  edit records: Map<Int, T>,
+  take record: T,
+) -> Reply {
+  body = json.encode(record)
+  if write.verb != :add and rng.choice(records.keys()) is some(id) {
+    if write.verb == :delete {
+      _ = records.swap_remove(id)
+      return write.client.delete("{path}/{id}")
+    }
+
+    records[id] = record
+    return write.client.patch("{path}/{id}", body)
+  }
+
+  reply = write.client.post(path, body)
+  records[new_id(reply)] = record
+  reply
+}
+
+fn write_bed(write: Write, edit rng: Rng, edit quarry: Quarry) -> Reply {
+  base_mm = rng.between(-10, 10)
+  bed = Bed { name: write.name, base_mm, top_mm: base_mm + rng.between(1, 2) }
+  write_record(write, edit rng, "/beds", edit quarry.beds, bed)
+}
+
+fn write_slab(write: Write, edit rng: Rng, edit quarry: Quarry) -> Reply {
+  bed_id = pick(edit rng, quarry.beds)
+  slab = Slab { label: write.name, bed_id, volume_cm3: 700 * rng.between(1, 2) }
+  write_record(write, edit rng, "/slabs", edit quarry.slabs, slab)
+}
+
+fn write_taxon(write: Write, edit rng: Rng, edit quarry: Quarry) -> Reply {
+  parent_id = pick_or_none(edit rng, quarry.taxa, 0.3)
+  taxon = Taxon { name: write.name, rank: Rank.all[rng.below(Rank.all.size)], parent_id }
+  write_record(write, edit rng, "/taxa", edit quarry.taxa, taxon)
+}
+
+fn write_specimen(write: Write, edit rng: Rng, edit quarry: Quarry) -> Reply? {
+  slab_id = pick(edit rng, quarry.slabs)
+  body = json.object().put("label", write.name).put("slab_id", slab_id)
+  if write.verb == :add {
+    other_id = pick_or_none(edit rng, quarry.specimens, 0.8)
+    reply = write.client.post("/specimens", body.put("other_half_id", other_id).finish())
+    added = new_id(reply)
+    quarry.specimens[added] = Specimen { label: write.name, slab_id, logged_by: write.account_id }
+    if other_id is some(other) { quarry.pair(added, other) }
+    return reply
+  }
+
+  id = try rng.choice(quarry.specimens.keys())
+  if write.verb == :delete {
+    quarry.separate(id)
+    _ = quarry.specimens.swap_remove(id)
+    return write.client.delete("/specimens/{id}")
+  }
+
+  quarry.specimens[id] = Specimen { ..quarry.specimens[id], label: write.name, slab_id }
+  write.client.patch("/specimens/{id}", body.finish())
+}
+
+fn write_pair(write: Write, edit rng: Rng, edit quarry: Quarry) -> Reply? {
+  id = try rng.choice(quarry.specimens.keys())
+  if write.verb == :delete {
+    quarry.separate(id)
+    return write.client.delete("/specimens/{id}/other_half")
+  }
+
+  other_id = pick(edit rng, quarry.specimens)
+  quarry.pair(id, other_id)
+  put_other_half(write.client, id, other_id)
+}
+
+fn write_identification(write: Write, edit rng: Rng, edit quarry: Quarry) -> Reply? {
+  id = try rng.choice(quarry.specimens.keys())
+  taxon_id = pick_or_none(edit rng, quarry.taxa, 0.1)
+  quarry.specimens[id].taxon_id = taxon_id
+  quarry.specimens[id].identified_by = taxon_id.map(_ => write.account_id)
+  write.client.put("/specimens/{id}/identification", "\{\"taxon_id\":{json.encode(taxon_id)}}")
+}
+
+fn write_scheme(write: Write, edit rng: Rng, edit quarry: Quarry) -> Reply? {
+  if write.verb == :delete {
+    id = try own_scheme(write, edit rng, quarry)
+    _ = quarry.schemes.swap_remove(id)
+    return write.client.delete("/schemes/{id}")
+  }
+
+  reply = write.client.post("/schemes", json.object().put("name", write.name).finish())
+  quarry.schemes[new_id(reply)] = Scheme { name: write.name, author_id: write.account_id }
+  reply
+}
+
+fn own_scheme(write: Write, edit rng: Rng, quarry: Quarry) -> Int? {
+  rng.choice(quarry.schemes.keys().filter(id => quarry.schemes[id].author_id == write.account_id))
+}
+
+fn write_merge(write: Write, edit rng: Rng, edit quarry: Quarry) -> Reply? {
+  scheme_id = try own_scheme(write, edit rng, quarry)
+  (bottom_bed_id, top_bed_id) = (pick(edit rng, quarry.beds), pick(edit rng, quarry.beds))
+  merge = Merge { name: write.name, bottom_bed_id, top_bed_id }
+
+  // A merge can't be corrected.
+  verb: Verb = if write.verb == :delete { :delete } else { :add }
+  edit merges = quarry.schemes[scheme_id].merges
+  write_record(Write { ..write, verb }, edit rng, "/schemes/{scheme_id}/merges", edit merges, merge)
+}
+
+// Returns none if there was no record to try it on.
+fn write_something(write: Write, edit rng: Rng, edit quarry: Quarry) -> Reply? {
+  match rng.below(24) {
+    0..=1 => write_bed(write, edit rng, edit quarry)
+    2..=3 => write_slab(write, edit rng, edit quarry)
+    4..=6 => write_taxon(write, edit rng, edit quarry)
+    7..=12 => write_specimen(write, edit rng, edit quarry)
+    13..=15 => write_pair(write, edit rng, edit quarry)
+    16..=20 => write_identification(write, edit rng, edit quarry)
+    21 => write_scheme(write, edit rng, edit quarry)
+    else => write_merge(write, edit rng, edit quarry)
+  }
+}
+
+fn read_list<T: Json + Owned>(client: TestClient, path: Str) -> Map<Int, T> {
+  var records = Map<Int, T>()
+  page = json.parse(client.get("{path}?limit=500").body)
+  for item in page.at("items").items() { records[item.at("id").int()] = item.decode<T>() }
+  records
+}
+
+fn read_quarry(client: TestClient) -> Quarry {
+  var schemes = read_list<Scheme>(client, "/schemes")
+  for id, edit scheme in schemes {
+    scheme.merges = read_list<Merge>(client, "/schemes/{id}/merges")
+  }
+
+  Quarry {
+    beds: read_list<Bed>(client, "/beds"),
+    slabs: read_list<Slab>(client, "/slabs"),
+    taxa: read_list<Taxon>(client, "/taxa"),
+    specimens: read_list<Specimen>(client, "/specimens"),
+    schemes,
+  }
+}
+
+const verbs: List<Verb> = [:add, :add, :add, :add, :correct, :delete]
+
+test "a write is accepted just if it keeps the rules, and changes nothing else" (seed: sim.Seed) {
+  set_time_limit(2m)
+  with_server(() => {
+    team = [add_member("ann"), add_member("bo")]
+    var rng = random.new(seed), quarry = Quarry {}
+    for step in 1..=200 {
+      (member, verb) = (rng.below(team.size), verbs[rng.below(verbs.size)])
+      write = Write { client: team[member], account_id: member + 1, verb, name: "Step {step}" }
+      var changed = copy quarry
+      if write_something(write, edit rng, edit changed) is some(reply) {
+        if changed.keeps_the_rules() {
+          expect reply.status() is 200 | 201 | 204
+          quarry = changed
+        } else {
+          expect reply.status() is 400 | 409
+        }
+      }
+
+      if step % 20 == 0 { expect read_quarry(team[0]) == quarry }
+    }
+  })
+}
