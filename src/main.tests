@@ -6,6 +6,7 @@ import sim
 import server/scenarios { Reply, TestClient }
 import ./helpers { add_member, put_other_half, test_keys, with_server }
 import ./model { Bed, Merge, Quarry, Scheme, Slab, Specimen, Taxon }
+import ./rarefaction { Species }
 import ./taxa { Rank }
 
 with scenarios
@@ -178,9 +179,48 @@ fn read_quarry(client: TestClient) -> Quarry {
   }
 }
 
+data Abundance is Json { bed_ids: List<Int>, volume_cm3: Int, specimens: Int, taxa: List<Found> }
+data Found { taxon_id: Int, specimens: Int }
+data Diversity is Json { identified: Int, observed_species: Int, expected_species: Species? }
+
+fn read_units<T: Json + Owned>(client: TestClient, report: Str) -> List<T> {
+  json.decode<List<T>>(client.get("/reports/{report}").json_at("units"))
+}
+
+fn check_reports(client: TestClient, quarry: Quarry, query: Str, merges: [Merge]) {
+  abundance = read_units<Abundance>(client, "abundance?{query}")
+  diversity = read_units<Diversity>(client, "diversity?sample_size=2&{query}")
+  units = quarry.units(merges)
+  expect abundance.map(unit => unit.bed_ids) == units and diversity.size == units.size
+  for at, bed_ids in units {
+    fossils = quarry.fossils_in(bed_ids)
+    expect abundance[at].volume_cm3 == quarry.volume_of(bed_ids)
+    expect abundance[at].specimens == fossils.size
+
+    counts = quarry.taxa.keys().map(id => (id, fossils.count(name => quarry.is_within(name, id))))
+    expect abundance[at].taxa.map(found => (found.taxon_id, found.specimens)).sorted()
+      == counts.filter(((_, count)) => count > 0).sorted()
+
+    identified = fossils.filter_map(name => name)
+    expect diversity[at] == Diversity {
+      identified: identified.size,
+      observed_species: quarry.species_in(identified),
+      expected_species: quarry.species_in_a_pair(identified),
+    }
+  }
+}
+
+fn check_reads(client: TestClient, quarry: Quarry) {
+  expect read_quarry(client) == quarry
+  check_reports(client, quarry, "", [])
+  for id, scheme in quarry.schemes {
+    check_reports(client, quarry, "scheme_id={id}", scheme.merges.values())
+  }
+}
+
 const verbs: List<Verb> = [:add, :add, :add, :add, :correct, :delete]
 
-test "a write is accepted just if it keeps the rules, and changes nothing else" (seed: sim.Seed) {
+test "the server takes the writes that the model does, and reports the same" (seed: sim.Seed) {
   set_time_limit(2m)
   with_server(() => {
     team = [add_member("ann"), add_member("bo")]
@@ -198,7 +238,7 @@ test "a write is accepted just if it keeps the rules, and changes nothing else" 
         }
       }
 
-      if step % 20 == 0 { expect read_quarry(team[0]) == quarry }
+      if step % 20 == 0 { check_reads(team[0], quarry) }
     }
   })
 }

@@ -1,5 +1,6 @@
-// A plain model of the quarry's records, written from NOTES.md with none of the server's code.
+// A plain model of the quarry, written from NOTES.md with none of the server's code.
 import json { Json }
+import ./rarefaction { Species }
 import ./taxa { Rank }
 
 pub data Bed is Json { name: Text, base_mm: Int, top_mm: Int }
@@ -83,4 +84,67 @@ fn Quarry.runs_upward(self, merge: Merge) -> Bool {
 
 fn Quarry.takes_in(self, merge: Merge, bed: Bed) -> Bool {
   @beds[merge.bottom_bed_id].base_mm <= bed.base_mm < @beds[merge.top_bed_id].top_mm
+}
+
+// ## The reports
+// Returns the ids of each unit's beds, from the bottom up.
+pub fn Quarry.units(self, merges: [Merge]) -> List<List<Int>> {
+  var units = List<List<Int>>(), merge_below: Int? = none
+  for id in @beds.keys().sorted_by(id => @beds[id].base_mm) {
+    merge_here = merges.find_where(merge => @takes_in(merge, @beds[id]))
+    if merge_here is none or merge_here != merge_below { units.push([]) }
+    units[units.size - 1].push(id)
+    merge_below = merge_here
+  }
+
+  units
+}
+
+pub fn Quarry.volume_of(self, bed_ids: [Int]) -> Int {
+  @slabs.values().filter(slab => bed_ids.has(slab.bed_id)).sum(slab => slab.volume_cm3)
+}
+
+// Returns the taxon that each fossil counts as.
+pub fn Quarry.fossils_in(self, bed_ids: [Int]) -> List<Int?> {
+  var fossils = List<Int?>(), seen = Set<Int>()
+  for id, half in @specimens {
+    if seen.has(id) or not bed_ids.has(@bed_of(half)) { continue }
+    other_id = half.other_half_id else id
+    seen.add(other_id)
+    fossils.push(@counted_as(half.taxon_id, @specimens[other_id].taxon_id))
+  }
+
+  fossils
+}
+
+pub fn Quarry.counted_as(self, one: Int?, other: Int?) -> Int? {
+  if @is_within(one, other) { return one }
+  if @is_within(other, one) { return other }
+  var group = one
+  while group is some(id) and not @is_within(other, group) { group = @taxa[id].parent_id }
+  group
+}
+
+// A taxon is within itself, and everything is within none.
+pub fn Quarry.is_within(self, taxon: Int?, group: Int?) -> Bool {
+  taxon == group or (taxon is some(id) and @is_within(@taxa[id].parent_id, group))
+}
+
+pub fn Quarry.species_in(self, sample: [Int]) -> Int {
+  @taxa.count(
+    (id, _) => sample.has(id) and not sample.any(other => other != id and @is_within(other, id))
+  )
+}
+
+// The mean over every pair that could be drawn, or none if there's no pair.
+pub fn Quarry.species_in_a_pair(self, identified: [Int]) -> Species? {
+  var species = 0, pairs = 0
+  for at, one in identified {
+    for other in identified[..at] {
+      species += @species_in([one, other])
+      pairs += 1
+    }
+  }
+
+  Species.from_ratio(species, pairs, :half_up)
 }
