@@ -2,6 +2,7 @@ import json
 import keys
 import server/access_test { Customer }
 import server/db { Schema }
+import server/request_search
 import server/scenarios { TestClient }
 import server/test_db
 import ./database
@@ -101,6 +102,14 @@ test "no route lets someone do the work of a role that they lack" {
   access_test.run(with_watched_server, set_up_team, read_rows: test_db.rows, except: [
     :shared("/*"),
   ])
+}
+
+// Each search takes a few seconds.
+type SearchSeed = u8 where it < 32
+
+test "no run of requests makes the server panic or answer 500" (seed: SearchSeed) {
+  set_time_limit(5m)
+  request_search.run(with_server, seed, set_up_team, requests: 300)
 }
 
 // Runs `check` on a database in which Ann has logged specimens 1 and 2, and identified the first.
