@@ -85,6 +85,9 @@ class Quarry:
                 slab = rng.randint(first_slab, len(self.slabs))
                 self.specimens.append((half, f"ROM {half}", slab, 1, name, other))
 
+    def fossils_in(self, bed_ids):
+        return sum((self.fossils[bed] for bed in bed_ids), Counter())
+
     def load(self):
         script = []
         for table, rows in [
@@ -111,7 +114,7 @@ def report(path):
 
 def check_unit(quarry, bed_ids, abundance, diversity):
     assert abundance["bed_ids"] == diversity["bed_ids"] == bed_ids
-    named = sum((quarry.fossils[bed] for bed in bed_ids), Counter())
+    named = quarry.fossils_in(bed_ids)
     volume = sum(quarry.volumes[bed] for bed in bed_ids)
     specimens = sum(named.values())
     assert (abundance["specimens"], abundance["volume_cm3"]) == (specimens, volume)
@@ -137,6 +140,27 @@ def check_unit(quarry, bed_ids, abundance, diversity):
     assert abs(diversity["expected_species"] - exact) <= Fraction(1, 20_000) + Fraction(1, 10**8)
 
 
+def dissimilarity(quarry, lower_ids, upper_ids):
+    """Gets the answer by another route than the server's, which matches specimens.
+
+    Scale each unit to 1, and find the largest set of specimens in which no two could be matched.
+    By König's theorem, its size is 1 more than the share that the best matching leaves over.
+    """
+    shares = [Counter(), Counter()]
+    for share, bed_ids in zip(shares, [lower_ids, upper_ids]):
+        named = quarry.fossils_in(bed_ids)
+        del named[None]
+        total = sum(named.values())
+        for taxon, count in named.items():
+            share.update(dict.fromkeys([taxon, *quarry.ancestors[taxon]], Fraction(count, total)))
+
+    # Such a set has all that one unit has in a group, or else the best set in each of its members.
+    unmatchable = Counter()
+    for taxon, _, _, parent in reversed(quarry.taxa):
+        unmatchable[parent] += max(shares[0][taxon], shares[1][taxon], unmatchable[taxon])
+    return unmatchable[None] - 1
+
+
 def check_reports(quarry, runs, query):
     abundance = report(f"abundance?{query}")["units"]
     diversity = report(f"diversity?sample_size={SAMPLE_SIZE}&{query}")["units"]
@@ -153,6 +177,9 @@ def check_reports(quarry, runs, query):
     assert compared == [(low["bed_ids"], up["bed_ids"]) for low, up in zip(ranked, ranked[1:])]
     shares = [change["dissimilarity"] for change in changes]
     assert shares == sorted(shares, reverse=True) and all(0 <= share <= 1 for share in shares)
+    for change in changes:
+        exact = dissimilarity(quarry, change["lower"]["bed_ids"], change["upper"]["bed_ids"])
+        assert abs(change["dissimilarity"] - exact) <= Fraction(1, 20_000)
 
 
 def check_server():
@@ -179,10 +206,9 @@ def check_server():
     print(f"four writes: {time.monotonic() - started:.2f} s")
 
 
+# Nothing else checks the server at this size, so it mustn't pass by being skipped.
 if not shutil.which("psql"):
-    with open(os.environ["SKIP_FILE"], "w") as reason:
-        reason.write("psql isn't installed")
-    sys.exit()
+    sys.exit("this needs psql, which comes with Postgres, on the PATH")
 
 server = subprocess.Popen([os.environ["PROGRAM"]], env={**os.environ, "ADMIN_TOKEN": ADMIN_TOKEN})
 try:
