@@ -10,14 +10,30 @@ fn has_no_repeats(ids: [Int]) -> Bool {
   }
 }
 
-pub type Taxonomy { lineages: Map<Int, Lineage> }
+// The first taxon is in no group, and each of the others is directly within the one before it.
+pub spec fn descends(lineage: [Int], parents: Map<Int, Int?>) -> Bool {
+  every at, taxon in lineage {
+    parents.get(taxon) is some(parent) and parent == lineage.get(at - 1)
+  }
+}
+
+pub type Taxonomy { pub readonly parents: Map<Int, Int?>, lineages: Map<Int, Lineage> }
+  claim every id, _ in @parents { @lineages.has(id) }
+  claim every id, lineage in @lineages { lineage.last() == id and descends(lineage, @parents) }
 
 // `parents` has every taxon, and the database keeps it free of loops.
 pub fn Taxonomy.new(parents: Map<Int, Int?>) -> Taxonomy {
+  claim result.parents == parents
+
   var lineages = Map<Int, Lineage>()
   for id, _ in parents {
     var ids: List<Int> = [id]
     while parents[ids[0]] is some(parent) {
+      invariant ids.last() == id
+      invariant every at in 1..ids.size {
+        parents.get(ids[at]) is some(group) and group == ids[at - 1]
+      }
+
       if ids.has(parent) { panic("no group contains itself") }
       ids.insert(0, parent)
     }
@@ -25,11 +41,24 @@ pub fn Taxonomy.new(parents: Map<Int, Int?>) -> Taxonomy {
     lineages[id] = ids
   }
 
-  Taxonomy { lineages }
+  Taxonomy { parents, lineages }
+}
+
+spec fn Taxonomy.lineage_of(self, taxon: Int?) -> [Int] {
+  if taxon is some(id) and @lineages.get(id) is some(lineage) { lineage } else { [] }
+}
+
+// What `counted_as` has to return. Unlike that, it can be used inside a claim's sums.
+pub spec fn Taxonomy.lineage_of_fossil(self, half: Int?, other_half: Int?) -> [Int] {
+  reconciled(@lineage_of(half), @lineage_of(other_half))
 }
 
 // Returns what a fossil counts as. With only one half, pass none for the other.
 pub fn Taxonomy.counted_as(self, half: Int?, other_half: Int?) -> Lineage {
+  claim result == @lineage_of_fossil(half, other_half)
+  claim descends(result, @parents)
+  claim if other_half is none or other_half == half { result.last() == half }
+
   reconcile(@lineage(half), @lineage(other_half))
 }
 
@@ -42,7 +71,27 @@ spec fn is_within(taxon: [Int], group: [Int]) -> Bool {
   group.size <= taxon.size and every at in 0..group.size { taxon[at] == group[at] }
 }
 
+spec fn reconciled(half: [Int], other: [Int]) -> [Int] {
+  if is_within(half, other) {
+    half
+  } else if is_within(other, half) {
+    other
+  } else {
+    narrowest_holding(half, other)
+  }
+}
+
+// Widens `group` until it holds `taxon`.
+spec fn narrowest_holding(group: [Int], taxon: [Int]) -> [Int] {
+  claim is_within(group, result) and is_within(taxon, result)
+  claim result.size == min(group.size, taxon.size) or group[result.size] != taxon[result.size]
+
+  if is_within(taxon, group) { group } else { narrowest_holding(group[..group.size - 1], taxon) }
+}
+
 pub fn reconcile(half: Lineage, other: Lineage) -> Lineage {
+  claim result == reconciled(half, other)
+
   // If the names agree, the more precise one is used.
   claim if is_within(half, other) { result == half }
   claim if is_within(other, half) { result == other }
