@@ -1,5 +1,5 @@
 // The specimens of one bed, or of several merged ones, counted by taxon.
-import ./taxonomy { Lineage }
+import ./taxonomy { Lineage, Taxonomy }
 
 pub data Tally {
   parent: Int?,
@@ -21,6 +21,16 @@ pub type Community {
 }
   claim every _, tally in @tallies { tally.named + tally.members <= @identified }
 
+  // The tallies form a tree, in which a group's members are the specimens directly within it.
+  claim every _, tally in @tallies { tally.depth == depth_within(@tallies, tally.parent) }
+  claim every _, tally in @tallies {
+    if tally.parent is some(group) { @tallies.has(group) }
+  }
+  claim every group: Int {
+    members_in(@tallies, group) == specimens_within(@tallies, group)
+  }
+  claim @identified == specimens_within(@tallies, none)
+
 pub fn Community.new() -> Community { Community {} }
 
 pub fn Community.specimens(self) -> Int { @identified + @unidentified }
@@ -31,16 +41,48 @@ pub fn Community.species(self) -> Int {
   @tallies.values().count(tally => tally.adds_a_species())
 }
 
-spec fn named_in(tallies: Map<Int, Tally>, taxon: Int) -> Int {
+pub spec fn named_in(tallies: Map<Int, Tally>, taxon: Int) -> Int {
   if tallies.get(taxon) is some(tally) { tally.named } else { 0 }
 }
 
-spec fn specimens_in(tallies: Map<Int, Tally>, taxon: Int) -> Int {
+pub spec fn specimens_in(tallies: Map<Int, Tally>, taxon: Int) -> Int {
   if tallies.get(taxon) is some(tally) { tally.named + tally.members } else { 0 }
+}
+
+spec fn members_in(tallies: Map<Int, Tally>, taxon: Int) -> Int {
+  if tallies.get(taxon) is some(tally) { tally.members } else { 0 }
+}
+
+// In these two, none stands for the whole community.
+pub spec fn specimens_within(tallies: Map<Int, Tally>, group: Int?) -> Int {
+  tallies.values().sum(tally => if tally.parent == group { tally.named + tally.members } else { 0 })
+}
+
+spec fn depth_within(tallies: Map<Int, Tally>, group: Int?) -> Int {
+  if group is some(id) and tallies.get(id) is some(tally) { tally.depth + 1 } else { 0 }
+}
+
+pub spec fn Community.is_classified_by(self, taxonomy: Taxonomy) -> Bool {
+  every taxon, tally in @tallies {
+    taxonomy.parents.get(taxon) is some(parent) and tally.parent == parent
+  }
 }
 
 // Adds `count` specimens that were all given the same name.
 pub fn Community.add(edit self, lineage: Lineage, count: Size) {
+  // All of a community's lineages have to come from one classification.
+  proved require every at, taxon in lineage {
+    if @tallies.get(taxon) is some(tally) { tally.parent == lineage.get(at - 1) }
+  }
+
+  claim every at, taxon in lineage {
+    @tallies.get(taxon) is some(tally) and tally.parent == lineage.get(at - 1) and tally.depth == at
+  }
+
+  claim every taxon: Int {
+    lineage.has(taxon) or @tallies.get(taxon) == (old @tallies).get(taxon)
+  }
+
   claim @identified == old @identified + if lineage.is_empty() { 0 } else { count }
   claim @unidentified == old @unidentified + if lineage.is_empty() { count } else { 0 }
 
@@ -63,10 +105,38 @@ pub fn Community.add(edit self, lineage: Lineage, count: Size) {
   @identified += count
   for depth, taxon in lineage {
     invariant every other: Int {
+      specimens_in(@tallies, other)
+        == specimens_in(old @tallies, other) + if lineage[..depth].has(other) { count } else { 0 }
+    }
+
+    invariant every other: Int {
       named_in(@tallies, other)
         == named_in(old @tallies, other)
           + if depth == lineage.size and lineage.last() == other { count } else { 0 }
     }
+
+    invariant every at in 0..depth {
+      @tallies.get(lineage[at]) is some(done)
+        and done.parent == lineage.get(at - 1)
+        and done.depth == at
+    }
+
+    invariant every other: Int {
+      lineage[..depth].has(other) or @tallies.get(other) == (old @tallies).get(other)
+    }
+
+    invariant every _, each in @tallies { each.depth == depth_within(@tallies, each.parent) }
+    invariant every _, each in @tallies {
+      if each.parent is some(group) { @tallies.has(group) }
+    }
+
+    invariant every group: Int {
+      members_in(@tallies, group)
+        == specimens_within(@tallies, group)
+          + if depth < lineage.size and lineage.get(depth - 1) == group { count } else { 0 }
+    }
+
+    invariant @identified == specimens_within(@tallies, none) + if depth == 0 { count } else { 0 }
 
     parent: Int? = lineage.get(depth - 1)
     edit tally = @tallies.get_or_insert(taxon, Tally { parent, depth })

@@ -35,10 +35,15 @@ fn Unit.pool(name: Str, beds: [DugBed], taxonomy: Taxonomy) -> Unit {
   claim result.bed_ids == beds.map(bed => bed.id)
   claim result.volume_cm3 == beds.sum(bed => bed.volume_cm3)
   claim result.community.specimens() == beds.sum(bed => fossils_in(bed))
+  claim result.community.is_classified_by(taxonomy)
 
   var community = Community()
   for bed in beds {
+    invariant community.is_classified_by(taxonomy)
+
     for lot in bed.lots {
+      invariant community.is_classified_by(taxonomy)
+
       community.add(taxonomy.counted_as(lot.taxon_id, lot.other_taxon_id), lot.fossils)
     }
   }
