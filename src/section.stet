@@ -1,5 +1,5 @@
 // The quarry's section as the reports see it: a stack of units, each made of one bed or more.
-import ./community { Community }
+import ./community { Community, named_in, specimens_in }
 import ./taxonomy { Taxonomy }
 
 // Fossils whose halves were given the same names. One with a single half has none for the other.
@@ -28,6 +28,40 @@ pub data Unit {
 
 spec fn fossils_in(bed: DugBed) -> Int { bed.lots.sum(lot => lot.fossils) }
 
+// The fossils that count as `taxon` itself, or for none, as unidentified.
+spec fn fossils_named(lots: [Lot], taxon: Int?, taxonomy: Taxonomy) -> Int {
+  lots.sum(lot => if lot.lineage(taxonomy).last() == taxon { lot.fossils } else { 0 })
+}
+
+// Those that count as `taxon` or as anything within it.
+spec fn fossils_within(lots: [Lot], taxon: Int, taxonomy: Taxonomy) -> Int {
+  lots.sum(lot => if lot.lineage(taxonomy).has(taxon) { lot.fossils } else { 0 })
+}
+
+spec fn Lot.lineage(self, taxonomy: Taxonomy) -> [Int] {
+  taxonomy.lineage_of_fossil(@taxon_id, @other_taxon_id)
+}
+
+// The unit has these beds' rock and fossils and no others, with each fossil under its own taxon.
+spec fn Unit.is_pooled_from(self, beds: [DugBed], taxonomy: Taxonomy) -> Bool {
+  opaque
+
+  not beds.is_empty()
+    and @bed_ids == beds.map(bed => bed.id)
+    and @base_mm == beds[0].base_mm
+    and @top_mm == beds[beds.size - 1].top_mm
+    and @volume_cm3 == beds.sum(bed => bed.volume_cm3)
+    and @community.identified + @community.unidentified == beds.sum(bed => fossils_in(bed))
+    and @community.unidentified == beds.sum(bed => fossils_named(bed.lots, none, taxonomy))
+    and @community.is_classified_by(taxonomy)
+    and every taxon: Int {
+      named_in(@community.tallies, taxon)
+          == beds.sum(bed => fossils_named(bed.lots, taxon, taxonomy))
+        and specimens_in(@community.tallies, taxon)
+          == beds.sum(bed => fossils_within(bed.lots, taxon, taxonomy))
+    }
+}
+
 // `beds` run from the bottom up. Their specimens are pooled before any species is counted.
 fn Unit.pool(name: Str, beds: [DugBed], taxonomy: Taxonomy) -> Unit {
   require not beds.is_empty()
@@ -35,13 +69,38 @@ fn Unit.pool(name: Str, beds: [DugBed], taxonomy: Taxonomy) -> Unit {
   claim result.bed_ids == beds.map(bed => bed.id)
   claim result.volume_cm3 == beds.sum(bed => bed.volume_cm3)
   claim result.community.specimens() == beds.sum(bed => fossils_in(bed))
-  claim result.community.is_classified_by(taxonomy)
+  claim result.name == name and result.is_pooled_from(beds, taxonomy)
 
   var community = Community()
-  for bed in beds {
+  for done, bed in beds {
+    invariant community.unidentified
+      == beds[..done].sum(each => fossils_named(each.lots, none, taxonomy))
+    invariant every taxon: Int {
+      named_in(community.tallies, taxon)
+        == beds[..done].sum(each => fossils_named(each.lots, taxon, taxonomy))
+    }
+
+    invariant every taxon: Int {
+      specimens_in(community.tallies, taxon)
+        == beds[..done].sum(each => fossils_within(each.lots, taxon, taxonomy))
+    }
+
     invariant community.is_classified_by(taxonomy)
 
-    for lot in bed.lots {
+    spec below = community
+    for at, lot in bed.lots {
+      invariant community.unidentified
+        == below.unidentified + fossils_named(bed.lots[..at], none, taxonomy)
+      invariant every taxon: Int {
+        named_in(community.tallies, taxon)
+          == named_in(below.tallies, taxon) + fossils_named(bed.lots[..at], taxon, taxonomy)
+      }
+
+      invariant every taxon: Int {
+        specimens_in(community.tallies, taxon)
+          == specimens_in(below.tallies, taxon) + fossils_within(bed.lots[..at], taxon, taxonomy)
+      }
+
       invariant community.is_classified_by(taxonomy)
 
       community.add(taxonomy.counted_as(lot.taxon_id, lot.other_taxon_id), lot.fossils)
