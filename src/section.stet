@@ -117,6 +117,52 @@ fn Unit.pool(name: Str, beds: [DugBed], taxonomy: Taxonomy) -> Unit {
   }
 }
 
+// `run` is the beds of a merge that begins at its bottom, or a single bed if none begins there.
+spec fn follows_merges(name: Str, run: [DugBed], merges: [Merge]) -> Bool {
+  if run.is_empty() { return false }
+  if merges.first_where(merge => merge.bottom_bed_id == run[0].id) is some(merge) {
+    name == merge.name and run[run.size - 1].id == merge.top_bed_id
+  } else {
+    name == run[0].name and run.size == 1
+  }
+}
+
+spec fn beds_in(units: [Unit]) -> Int { units.sum(unit => unit.bed_ids.size) }
+
+// Whether it's the unit that should begin at `beds[start]`.
+spec fn is_unit_from(
+  unit: Unit,
+  start: Int,
+  beds: [DugBed],
+  merges: [Merge],
+  taxonomy: Taxonomy,
+) -> Bool {
+  end = start + unit.bed_ids.size
+  0 <= start
+    and end <= beds.size
+    and unit.is_pooled_from(beds[start..end], taxonomy)
+    and follows_merges(unit.name, beds[start..end], merges)
+}
+
+spec fn Merge.takes_in(self, beds: [DugBed], at: Int) -> Bool {
+  any bottom in 0..beds.size { bottom <= at and beds[bottom].id == @bottom_bed_id }
+    and any top in 0..beds.size { at <= top and beds[top].id == @top_bed_id }
+}
+
+// The merge begins at a bed that's in no other. The database sees to it that each of them does.
+spec fn Merge.alone_begins_at(self, beds: [DugBed], at: Int, merges: [Merge]) -> Bool {
+  beds.get(at)?.id == @bottom_bed_id
+    and every other in merges { other == self or not other.takes_in(beds, at) }
+}
+
+spec fn Merge.is_among(self, units: [Unit]) -> Bool {
+  any unit in units {
+    unit.name == @name
+      and unit.bed_ids.first() == @bottom_bed_id
+      and unit.bed_ids.last() == @top_bed_id
+  }
+}
+
 // Makes a unit of each merge, and of each bed that's in none. `beds` run from the bottom up.
 pub fn divide(beds: [DugBed], merges: [Merge], taxonomy: Taxonomy) -> List<Unit> {
   // Each bed is in exactly one unit, in order, and no rock or specimen is lost or counted twice.
@@ -125,8 +171,31 @@ pub fn divide(beds: [DugBed], merges: [Merge], taxonomy: Taxonomy) -> List<Unit>
   claim result.sum(unit => unit.community.identified + unit.community.unidentified)
     == beds.sum(bed => fossils_in(bed))
 
+  // No merge is ignored.
+  claim every merge in merges {
+    every at in 0..beds.size {
+      if merge.alone_begins_at(beds, at, merges) { merge.is_among(result) }
+    }
+  }
+
+  // Nothing else is merged, and each unit has just what was dug from its own beds.
+  claim every at in 0..result.size {
+    is_unit_from(result[at], beds_in(result[..at]), beds, merges, taxonomy)
+  }
+
   var units = List<Unit>(), start = 0
   while start < beds.size {
+    invariant start == beds_in(units)
+    invariant every merge in merges {
+      every at in 0..start {
+        if merge.alone_begins_at(beds, at, merges) { merge.is_among(units) }
+      }
+    }
+
+    invariant every at in 0..units.size {
+      is_unit_from(units[at], beds_in(units[..at]), beds, merges, taxonomy)
+    }
+
     var name = beds[start].name, end = start + 1
     if merges.first_where(merge => merge.bottom_bed_id == beds[start].id) is some(merge) {
       name = merge.name
