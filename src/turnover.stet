@@ -8,20 +8,54 @@ pub type Share = Decimal(4)
 // `lower` and `upper` are positions among the units. Any between them were too small to compare.
 pub data Boundary { lower: Size, upper: Size, dissimilarity: Share }
 
-spec fn compares_large_units(boundary: Boundary, units: [Unit], sample_size: Int) -> Bool {
-  boundary.lower < boundary.upper < units.size
-    and units[boundary.lower].community.identified >= sample_size
-    and units[boundary.upper].community.identified >= sample_size
+// Both units are large enough to compare, and none between them is.
+spec fn are_neighbors(lower: Int, upper: Int, units: [Unit], sample_size: Int) -> Bool {
+  0 <= lower < upper < units.size
+    and units[lower].community.identified >= sample_size
+    and units[upper].community.identified >= sample_size
+    and every between in lower + 1..upper { units[between].community.identified < sample_size }
+}
+
+spec fn Boundary.comes_before(self, other: Boundary) -> Bool {
+  @dissimilarity > other.dissimilarity
+    or (@dissimilarity == other.dissimilarity and @upper <= other.lower)
 }
 
 // Returns the sharpest change first, and of equal ones the lowest.
 pub fn boundaries(units: [Unit], sample_size: SampleSize) -> List<Boundary> {
-  claim every boundary in result { compares_large_units(boundary, units, sample_size) }
+  claim every boundary in result {
+    are_neighbors(boundary.lower, boundary.upper, units, sample_size)
+      and boundary.dissimilarity
+        == dissimilarity(units[boundary.lower].community, units[boundary.upper].community)
+  }
+
+  // No pair of neighbors is left out.
+  claim every upper in 0..units.size {
+    every lower in 0..upper {
+      if are_neighbors(lower, upper, units, sample_size) {
+        any boundary in result { boundary.lower == lower and boundary.upper == upper }
+      }
+    }
+  }
+
+  // The order is strict, so no pair is listed twice either.
+  claim every later in 0..result.size {
+    every earlier in 0..later { result[earlier].comes_before(result[later]) }
+  }
 
   var found = List<Boundary>(), last_compared: Size? = none
   for upper, unit in units {
     invariant if last_compared is some(lower) {
       lower < upper and units[lower].community.identified >= sample_size
+    }
+
+    invariant every between in (last_compared else -1) + 1..upper {
+      units[between].community.identified < sample_size
+    }
+
+    invariant every boundary in found { boundary.upper <= (last_compared else -1) }
+    invariant every later in 0..found.size {
+      every earlier in 0..later { found[earlier].upper <= found[later].lower }
     }
 
     if unit.community.identified < sample_size { continue }
