@@ -49,7 +49,7 @@ pub spec fn specimens_in(tallies: Map<Int, Tally>, taxon: Int) -> Int {
   if tallies.get(taxon) is some(tally) { tally.named + tally.members } else { 0 }
 }
 
-spec fn members_in(tallies: Map<Int, Tally>, taxon: Int) -> Int {
+pub spec fn members_in(tallies: Map<Int, Tally>, taxon: Int) -> Int {
   if tallies.get(taxon) is some(tally) { tally.members } else { 0 }
 }
 
@@ -65,6 +65,13 @@ spec fn depth_within(tallies: Map<Int, Tally>, group: Int?) -> Int {
 pub spec fn Community.is_classified_by(self, taxonomy: Taxonomy) -> Bool {
   every taxon, tally in @tallies {
     taxonomy.parents.get(taxon) is some(parent) and tally.parent == parent
+  }
+}
+
+// Any taxon that's in both is in the same group.
+pub spec fn Community.is_classified_like(self, other: Community) -> Bool {
+  every taxon, tally in @tallies {
+    if other.tallies.get(taxon) is some(theirs) { theirs.parent == tally.parent }
   }
 }
 

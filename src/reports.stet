@@ -132,6 +132,8 @@ fn report_turnover(
 }
 
 fn changes(units: [Unit], sample_size: SampleSize) -> TurnoverReport {
+  proved require section.are_classified_alike(units)
+
   TurnoverReport {
     sample_size,
     changes: turnover.boundaries(units, sample_size).map(boundary => Change {

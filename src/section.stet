@@ -163,6 +163,12 @@ spec fn Merge.is_among(self, units: [Unit]) -> Bool {
   }
 }
 
+pub spec fn are_classified_alike(units: [Unit]) -> Bool {
+  every one in units {
+    every other in units { one.community.is_classified_like(other.community) }
+  }
+}
+
 // Makes a unit of each merge, and of each bed that's in none. `beds` run from the bottom up.
 pub fn divide(beds: [DugBed], merges: [Merge], taxonomy: Taxonomy) -> List<Unit> {
   // Each bed is in exactly one unit, in order, and no rock or specimen is lost or counted twice.
@@ -183,8 +189,11 @@ pub fn divide(beds: [DugBed], merges: [Merge], taxonomy: Taxonomy) -> List<Unit>
     is_unit_from(result[at], beds_in(result[..at]), beds, merges, taxonomy)
   }
 
+  claim are_classified_alike(result)
+
   var units = List<Unit>(), start = 0
   while start < beds.size {
+    invariant every unit in units { unit.community.is_classified_by(taxonomy) }
     invariant start == beds_in(units)
     invariant every merge in merges {
       every at in 0..start {

@@ -1,5 +1,7 @@
 // How much the community changes from each unit to the next one up.
-import ./community { Community }
+part proofs/turnover
+
+import ./community { Community, Tally, members_in, named_in, specimens_in, specimens_within }
 import ./rarefaction { SampleSize }
 import ./section { Unit }
 
@@ -23,6 +25,8 @@ spec fn Boundary.comes_before(self, other: Boundary) -> Bool {
 
 // Returns the sharpest change first, and of equal ones the lowest.
 pub fn boundaries(units: [Unit], sample_size: SampleSize) -> List<Boundary> {
+  proved require section.are_classified_alike(units)
+
   claim every boundary in result {
     are_neighbors(boundary.lower, boundary.upper, units, sample_size)
       and boundary.dissimilarity
@@ -70,16 +74,96 @@ pub fn boundaries(units: [Unit], sample_size: SampleSize) -> List<Boundary> {
   found.sorted_by(boundary => -boundary.dissimilarity.units)
 }
 
+// From here on, each community's counts are scaled by the other's size, so both are as large.
+
+// The specimens of this name that have a partner of just the same name.
+spec fn same_name(one: Community, other: Community, taxon: Int) -> Int {
+  min(
+    named_in(one.tallies, taxon) * other.identified,
+    named_in(other.tallies, taxon) * one.identified,
+  )
+}
+
+// This is what the Bray-Curtis measure counts.
+spec fn same_names(one: Community, other: Community) -> Int {
+  one.tallies.keys().sum(taxon => same_name(one, other, taxon))
+}
+
+// No specimen in either is named only to a group that has members in either.
+spec fn has_no_vague_names(one: Community, other: Community) -> Bool {
+  opaque
+
+  every taxon, _ in one.tallies {
+    named = named_in(one.tallies, taxon) + named_in(other.tallies, taxon)
+    named == 0 or named == specimens_in(one.tallies, taxon) + specimens_in(other.tallies, taxon)
+  }
+}
+
+// No taxon has a larger share in `one`, so it's `other` with vaguer names, or with the same ones.
+spec fn is_a_vaguer_view(one: Community, other: Community) -> Bool {
+  opaque
+
+  every taxon: Int {
+    specimens_in(one.tallies, taxon) * other.identified
+      <= specimens_in(other.tallies, taxon) * one.identified
+  }
+}
+
+// Neither has a specimen in any taxon that the other's were named as.
+spec fn has_nothing_in_common(one: Community, other: Community) -> Bool {
+  opaque
+
+  every taxon: Int {
+    (named_in(one.tallies, taxon) == 0 or specimens_in(other.tallies, taxon) == 0)
+      and (named_in(other.tallies, taxon) == 0 or specimens_in(one.tallies, taxon) == 0)
+  }
+}
+
 // Scales both communities to the same size, matches as many specimens as could be of one species,
 // and returns the share that's left over. If all are named to species, this is the Bray-Curtis
 // dissimilarity of their proportions.
 fn dissimilarity(one: Community, other: Community) -> Share {
   require one.identified > 0, other.identified > 0
+  proved require one.is_classified_like(other)
+
+  claim 0.0 <= result <= 1.0
+  claim if has_nothing_in_common(one, other) { result == 1.0 }
+
+  // Neither more digging nor vaguer names can invent a change.
+  claim if is_a_vaguer_view(one, other) or is_a_vaguer_view(other, one) { result == 0.0 }
+
+  // To four places, it's at most the Bray-Curtis measure, and only vague names make it less.
+  spec scaled = one.identified * other.identified
+  spec excess = result.units * scaled - 10_000 * (scaled - same_names(one, other))
+  claim 2 * excess <= scaled
+  claim if has_no_vague_names(one, other) { -scaled <= 2 * excess }
+
+  size = one.identified * other.identified
+  Share.from_ratio(size - count_matches(one, other), size, :half_up) else panic("it's at most 1")
+}
+
+fn count_matches(one: Community, other: Community) -> Int {
+  proved require one.identified > 0 and other.identified > 0 and one.is_classified_like(other)
+
+  claim 0 <= result <= one.identified * other.identified
+  claim result >= same_names(one, other)
+  claim if has_no_vague_names(one, other) { result == same_names(one, other) }
+  claim if has_nothing_in_common(one, other) { result == 0 }
+  claim if is_a_vaguer_view(one, other) or is_a_vaguer_view(other, one) {
+    result == one.identified * other.identified
+  }
 
   // The matches within each group, and under none those within the whole community. Narrow taxa go
   // first, so that a group's are complete when it's reached.
   var matches = Map<Int?, Int>()
-  for taxon in one.tallies.keys().sorted_by(taxon => -one.tallies[taxon].depth) {
+  order = one.tallies.keys().sorted_by(taxon => -one.tallies[taxon].depth)
+  prove has_members_first(order, one.tallies)
+  for at, taxon in order {
+    invariant is_matched_up_to(at, order, matches, one, other)
+
+    proof fits_its_group(one, other, order, at, matches_in(matches, taxon))
+    proof next_taxon(one, other, order, at, matches, matches)
+    spec before = matches
     ours = one.tallies[taxon]
     theirs = other.tallies.get(taxon) else continue
 
@@ -88,8 +172,12 @@ fn dissimilarity(one: Community, other: Community) -> Share {
     available = min(ours.specimens() * other.identified, theirs.specimens() * one.identified)
     matched = min((matches.get(taxon) else 0) + named, available)
     matches.get_or_insert(ours.parent, 0) += matched
+    prove matched == matched_in(one, other, taxon, matches_in(before, taxon))
+    prove adds_to(ours.parent, matched, before, matches)
+    proof next_taxon(one, other, order, at, before, matches)
   }
 
-  size = one.identified * other.identified
-  Share.from_ratio(size - (matches.get(none) else 0), size, :half_up) else panic("it's at most 1")
+  proof all_are_matched(one, other, order, matches)
+  proof permutation_sum(order, one.tallies.keys(), taxon => same_name(one, other, taxon))
+  matches.get(none) else 0
 }
