@@ -19,6 +19,13 @@ pub fn standings(units: [Unit], sample_size: SampleSize) -> List<Standing?> {
     }
   }
 
+  // The richest is first, and ties use up the ranks after theirs.
+  claim every one in result {
+    if one is some(a) {
+      a.rank == 1 + result.count(other => other is some(b) and b.species > a.species)
+    }
+  }
+
   scores = units.map(unit => expected_species(unit.community, sample_size))
   scores.map(score => score.map(species => Standing { species, rank: rank_of(species, scores) }))
 }

@@ -6,11 +6,12 @@ import server/db { Tx }
 import server/http { SignedIn }
 import server/verbs { Verbs }
 import ./census { Census }
+import ./community { specimens_in }
 import ./ranking
 import ./rarefaction { SampleSize, Species }
 import ./section { Density, Unit, per_cubic_meter }
 import ./taxa { Rank, Taxon }
-import ./turnover { Share }
+import ./turnover { Boundary, Share }
 
 pub fn add_routes(edit router: http.Router<Text>) {
   router.query("GET /reports/abundance", report_abundance)
@@ -22,6 +23,13 @@ pub fn add_routes(edit router: http.Router<Text>) {
 data View is http.Query { scheme_id: Int? = none }
 
 data Heading is Json { name: Text, bed_ids: List<Int>, base_mm: Int, top_mm: Int }
+
+spec fn Heading.is_of(self, unit: Unit) -> Bool {
+  @name == unit.name
+    and @bed_ids == unit.bed_ids
+    and @base_mm == unit.base_mm
+    and @top_mm == unit.top_mm
+}
 
 fn heading(unit: Unit) -> Heading {
   Heading { name: unit.name, bed_ids: unit.bed_ids, base_mm: unit.base_mm, top_mm: unit.top_mm }
@@ -58,6 +66,18 @@ fn report_abundance(
 }
 
 fn abundance(unit: Unit, taxa: Map<Int, Taxon>) -> UnitAbundance {
+  claim result.heading.value.is_of(unit) and result.volume_cm3 == unit.volume_cm3
+  claim result.specimens == unit.community.identified + unit.community.unidentified
+    and result.unidentified == unit.community.unidentified
+    and result.per_m3 == per_cubic_meter(result.specimens, unit.volume_cm3)
+
+  // It lists just the taxa that were found, each with its members, against all of the rock.
+  claim is_permutation(result.taxa.map(row => row.taxon_id), unit.community.tallies.keys())
+  claim every row in result.taxa {
+    row.specimens == specimens_in(unit.community.tallies, row.taxon_id)
+      and row.per_m3 == per_cubic_meter(row.specimens, unit.volume_cm3)
+  }
+
   var found = unit.community.tallies.map((id, tally) => TaxonAbundance {
     taxon_id: id,
     name: taxa[id].name,
@@ -103,6 +123,17 @@ fn report_diversity(
 }
 
 fn diversity(units: [Unit], sample_size: SampleSize) -> DiversityReport {
+  claim result.sample_size == sample_size and result.units.size == units.size
+  claim every at, row in result.units {
+    row.heading.value.is_of(units[at])
+      and row.identified == units[at].community.identified
+      and row.observed_species == units[at].community.species()
+      and row.expected_species == rarefaction.expected_species(units[at].community, sample_size)
+      and row.rank == ranking.standings(units, sample_size)[at]?.rank
+  }
+
+  claim every row in result.units { (row.rank is none) == (row.identified < result.sample_size) }
+
   standings = ranking.standings(units, sample_size)
   DiversityReport {
     sample_size,
@@ -133,6 +164,17 @@ fn report_turnover(
 
 fn changes(units: [Unit], sample_size: SampleSize) -> TurnoverReport {
   proved require section.are_classified_alike(units)
+
+  spec boundaries = turnover.boundaries(units, sample_size)
+  claim result.sample_size == sample_size and result.changes.size == boundaries.size
+  claim every at, change in result.changes {
+    Boundary { lower, upper, dissimilarity } = boundaries[at]
+    change.lower.is_of(units[lower])
+      and change.upper.is_of(units[upper])
+      and change.dissimilarity == dissimilarity
+      and change.skipped.size == upper - lower - 1
+      and every gap, skipped in change.skipped { skipped.is_of(units[lower + 1 + gap]) }
+  }
 
   TurnoverReport {
     sample_size,
