@@ -161,7 +161,7 @@ fn count_matches(one: Community, other: Community) -> Int {
   for at, taxon in order {
     invariant is_matched_up_to(at, order, matches, one, other)
 
-    proof fits_its_group(one, other, order, at, matches_in(matches, taxon))
+    // This is for a taxon that `other` lacks, which adds nothing.
     proof next_taxon(one, other, order, at, matches, matches)
     spec before = matches
     ours = one.tallies[taxon]

@@ -43,6 +43,7 @@ spec fn carried(matches: Map<Int?, Int>, left: [Int]) -> Int {
   matches_in(matches, none) + left.sum(taxon => matches_in(matches, taxon))
 }
 
+// The loop's invariant.
 spec fn is_matched_up_to(
   at: Int,
   order: [Int],
@@ -87,10 +88,6 @@ proof fn carries_up(
   require adds_to(parent, added, before, after)
 
   claim carried(after, left) == carried(before, left) + added
-
-  if parent is some(id) and left.find(id) is some(at) {
-    sum_differs_at(left, at, taxon => matches_in(after, taxon), taxon => matches_in(before, taxon))
-  }
 }
 
 proof fn counted_by_entries(tallies: Map<Int, Tally>, done: [Int], group: Int?) {
@@ -113,6 +110,7 @@ proof fn counted_by_entries(tallies: Map<Int, Tally>, done: [Int], group: Int?) 
   }
 }
 
+// Some of a group's members have no more specimens than all of them.
 proof fn counted_once(tallies: Map<Int, Tally>, done: [Int], group: Int?) {
   require are_distinct(done)
 
@@ -149,6 +147,7 @@ proof fn members_are_done(one: Community, other: Community, order: [Int], at: In
   counted_once(other.tallies, order[..at], group)
 }
 
+// What's known of the matches among a taxon's members carries over to the taxon.
 proof fn fits_its_group(one: Community, other: Community, order: [Int], at: Int, below: Int) {
   require one.identified > 0,
     one.is_classified_like(other),
@@ -170,14 +169,9 @@ proof fn fits_its_group(one: Community, other: Community, order: [Int], at: Int,
   }
 
   members_are_done(one, other, order, at)
-  prove below <= members_in(one.tallies, taxon) * other.identified
-  prove below <= members_in(other.tallies, taxon) * one.identified
   prove specimens_in(one.tallies, taxon) * other.identified
     == named_in(one.tallies, taxon) * other.identified
       + members_in(one.tallies, taxon) * other.identified
-  prove specimens_in(other.tallies, taxon) * one.identified
-    == named_in(other.tallies, taxon) * one.identified
-      + members_in(other.tallies, taxon) * one.identified
 }
 
 proof fn one_more_counted(
@@ -198,6 +192,7 @@ proof fn one_more_counted(
       }
 }
 
+// One turn of the loop keeps the invariant.
 proof fn next_taxon(
   one: Community,
   other: Community,
@@ -221,25 +216,19 @@ proof fn next_taxon(
 
   if not adds_to(parent, matched, before, after) { return }
   fits_its_group(one, other, order, at, below)
-  if parent is some(id) {
-    prove one.tallies.has(id) and order.has(id)
-    prove order.find(id) is some(later) and later > at and order[at + 1..][later - at - 1] == id
-  }
+  if parent is some(id) { prove one.tallies.has(id) and order.has(id) }
 
   carries_up(before, after, order[at + 1..], parent, matched)
   prove carried(before, order[at..]) == below + carried(before, order[at + 1..])
-  prove order[..at + 1].sum(taxon => same_name(one, other, taxon))
-    == order[..at].sum(taxon => same_name(one, other, taxon)) + same_name(one, other, order[at])
   prove every group: Int? {
     fits(matches_in(after, group), one, other, order[..at + 1], group)
   } by {
-    prove fits(matches_in(before, group), one, other, order[..at], group)
     one_more_counted(one.tallies, order, at, group, other.identified)
     one_more_counted(other.tallies, order, at, group, one.identified)
-    cases group == parent
   }
 }
 
+// At the end, the invariant gives the claims.
 proof fn all_are_matched(one: Community, other: Community, order: [Int], matches: Map<Int?, Int>) {
   require one.identified > 0, has_members_first(order, one.tallies)
   require is_matched_up_to(order.size, order, matches, one, other)
@@ -253,8 +242,6 @@ proof fn all_are_matched(one: Community, other: Community, order: [Int], matches
     total == one.identified * other.identified
   }
 
-  prove order[..order.size] == order
-  prove fits(total, one, other, order, none)
   prove if is_a_vaguer_view(other, one) {
     every taxon, _ in other.tallies {
       one.tallies.has(taxon) or specimens_in(other.tallies, taxon) == 0
@@ -263,6 +250,4 @@ proof fn all_are_matched(one: Community, other: Community, order: [Int], matches
 
   counted_once(one.tallies, order, none)
   counted_once(other.tallies, order, none)
-  prove counted(one.tallies, order, none) == one.identified
-  prove if is_a_vaguer_view(other, one) { counted(other.tallies, order, none) == other.identified }
 }
