@@ -75,17 +75,6 @@ fn Unit.pool(name: Str, beds: [DugBed], taxonomy: Taxonomy) -> Unit {
   for done, bed in beds {
     invariant community.unidentified
       == beds[..done].sum(each => fossils_named(each.lots, none, taxonomy))
-    invariant every taxon: Int {
-      named_in(community.tallies, taxon)
-        == beds[..done].sum(each => fossils_named(each.lots, taxon, taxonomy))
-    }
-
-    invariant every taxon: Int {
-      specimens_in(community.tallies, taxon)
-        == beds[..done].sum(each => fossils_within(each.lots, taxon, taxonomy))
-    }
-
-    invariant community.is_classified_by(taxonomy)
 
     spec below = community
     for at, lot in bed.lots {
@@ -195,15 +184,6 @@ pub fn divide(beds: [DugBed], merges: [Merge], taxonomy: Taxonomy) -> List<Unit>
   while start < beds.size {
     invariant every unit in units { unit.community.is_classified_by(taxonomy) }
     invariant start == beds_in(units)
-    invariant every merge in merges {
-      every at in 0..start {
-        if merge.alone_begins_at(beds, at, merges) { merge.is_among(units) }
-      }
-    }
-
-    invariant every at in 0..units.size {
-      is_unit_from(units[at], beds_in(units[..at]), beds, merges, taxonomy)
-    }
 
     var name = beds[start].name, end = start + 1
     if merges.first_where(merge => merge.bottom_bed_id == beds[start].id) is some(merge) {

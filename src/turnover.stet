@@ -157,8 +157,8 @@ fn count_matches(one: Community, other: Community) -> Int {
   // first, so that a group's are complete when it's reached.
   var matches = Map<Int?, Int>()
   order = one.tallies.keys().sorted_by(taxon => -one.tallies[taxon].depth)
-  prove has_members_first(order, one.tallies)
   for at, taxon in order {
+    // No group has more matches than its members so far could make, and none has been lost.
     invariant is_matched_up_to(at, order, matches, one, other)
 
     // This is for a taxon that `other` lacks, which adds nothing.

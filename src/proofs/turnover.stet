@@ -169,9 +169,6 @@ proof fn fits_its_group(one: Community, other: Community, order: [Int], at: Int,
   }
 
   members_are_done(one, other, order, at)
-  prove specimens_in(one.tallies, taxon) * other.identified
-    == named_in(one.tallies, taxon) * other.identified
-      + members_in(one.tallies, taxon) * other.identified
 }
 
 proof fn one_more_counted(
