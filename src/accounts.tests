@@ -1,6 +1,7 @@
 import keys
 import server/scenarios { anonymous }
-import ./helpers { add_member, admin, post_bed, test_keys, with_server }
+import server/two_worlds
+import ./helpers { add_member, admin, new_scheme, post_bed, test_keys, with_server }
 
 with scenarios
 with Keys, keys.KeyChecks = test_keys()
@@ -38,5 +39,28 @@ test "a change of roles takes effect at once, and the administrator has none" {
     expect post_bed(ann, "A", 0, 10).status() == 201
     expect admin().put("/accounts/1/roles", `{"roles":[]}`).status() == 200
     expect post_bed(ann, "B", 10, 20).status() == 403
+  })
+}
+
+test "a member can't tell which roles another has" {
+  set_time_limit(2m)
+  two_worlds.run(with_server, worlds => {
+    (ann, bo) = (add_member("ann"), add_member("bo", [:researcher]))
+    expect post_bed(ann, "A", 0, 10).status() == 201
+    scheme = new_scheme(ann, "Coarse")
+    _ = worlds.secretly(
+      owner: admin(),
+      outsiders: [bo, anonymous()],
+      () => admin().put("/accounts/1/roles", `{"roles":["specialist"]}`),
+    )
+    expect bo.delete("/schemes/{scheme}").status() == 403
+  })
+}
+
+test "the list of accounts shows nothing of their tokens" {
+  with_server(() => {
+    _ = add_member("ann", [:collector])
+    expect admin().get("/accounts").json_at("items")
+      == `[{"id":1,"name":"ann","roles":["collector"]}]`
   })
 }

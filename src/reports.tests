@@ -1,4 +1,5 @@
 import keys
+import tasks
 import server/scenarios { Reply, TestClient }
 import ./helpers {
   add_member, created, new_scheme, post_merge, post_bed, post_slab, post_specimen, post_taxon,
@@ -195,5 +196,27 @@ test "the sharpest change comes first, and beds that are too small are passed ov
     _ = created(post_merge(ann, scheme, thin, thick))
     merged = ann.get("/reports/turnover?sample_size=2&scheme_id={scheme}")
     expect column(merged, "changes", "dissimilarity") == "0.6667 0.3333 0.0000"
+  })
+}
+
+test "a report never shows a slab's rock in one bed and its fossils in another" {
+  with_server(() => {
+    ann = open_quarry()
+    _ = dig(ann, "A", 0, [ottoia, ottoia])
+    _ = dig(ann, "B", 10, [marrella])
+    _ = simulate(
+      only: [],
+      () => tasks.map_index(
+        2,
+        i => for turn in 0..6 {
+          if i == 0 {
+            expect ann.patch("/slabs/1", "\{\"bed_id\":{2 - turn % 2}}").status() == 200
+          } else {
+            expect column(ann.get("/reports/abundance"), "units", "per_m3") is "200.00 100.00"
+              | "null 150.00"
+          }
+        },
+      ),
+    )
   })
 }

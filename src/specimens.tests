@@ -166,6 +166,27 @@ test "when two collectors claim the same half at once, only one pairs it" {
   })
 }
 
+test "if halves are paired just as one's slab is moved, only one of those is done" {
+  with_server(() => {
+    (ann, bo) = (add_member("ann"), add_member("bo"))
+    log_specimens(ann, 1)
+    half = created(post_specimen(ann, "ROM 1b", created(post_slab(ann, "S2", 1, 500))))
+    expect created(post_bed(ann, "B", 10, 20)) == 2
+    statuses = simulate(only: [], () => tasks.map_index(2, i => {
+      reply = if i == 0 {
+        put_other_half(ann, 1, half)
+      } else {
+        bo.patch("/slabs/2", `{"bed_id":2}`)
+      }
+
+      reply.status()
+    }))
+
+    expect statuses.sorted() == [200, 409]
+    expect other_halves(ann) == if statuses[0] == 200 { "2 1" } else { "null null" }
+  })
+}
+
 test "the database itself refuses a one-sided pair or a chain" {
   with_server(() => {
     log_specimens(add_member("ann"), 3)
