@@ -77,28 +77,44 @@ With 2 million specimens in 1,000 beds, each report took 2 to 4 seconds, and the
 
 ## What's proved, and what's tested
 Proved, for every call that returns:
+- A taxon's groups are just its parent, that one's parent, and so on to the top.
 - A fossil takes the more precise of its halves' names if they agree, or else the narrowest group
   that holds both. It doesn't matter which half comes first.
-- Specimens that are added to a community count once for their taxon and each group that holds it,
-  and for no other. A name adds a species only if no specimen is counted as one of its members.
+- Each bed is in exactly one unit. Each merge becomes a unit, given that none overlap, and no other
+  beds are joined. A unit has all the rock and fossils of its own beds, and no others.
+- Each of those fossils counts once for the taxon that its halves give it and each group that holds
+  that, and for no other. A name adds a species just if no specimen is counted as one of its members.
+- Abundance has one row for each taxon and group that was counted. Each count per cubic meter is
+  against all of the unit's rock, and is right to the nearest hundredth.
 - Expected species is within 0.00005 of the hypergeometric formula's exact value, plus about
   10⁻¹⁸ for each specimen at each rank. A sample of the whole unit gives the species that were seen.
-- A unit is unranked exactly when it has too few identified specimens. A higher score always ranks
-  ahead, and equal scores tie. Turnover never compares a unit that's too small.
-- However beds are merged, each is in exactly one unit, and the totals of rock and specimens stay
-  the same.
-- A count per cubic meter is right to the nearest hundredth.
+- A unit is unranked exactly when it has too few identified specimens. Otherwise its rank is 1 more
+  than the number of units with a higher score.
+- Turnover compares each unit that's large enough with the next such one up, once, and no others.
+  The sharpest change is first, and of equal ones the lowest.
+- Dissimilarity is 0 for the same proportions, even if one unit's names are vaguer, and 1 for
+  nothing in common. To four places, it's never below 0 or above the Bray-Curtis measure, and it
+  equals that unless a specimen is named only to a group that has members in either unit.
 
-Kept by the database on every write: halves are paired one to one and share a bed, beds don't
-overlap, nor do a scheme's merges, and no group contains itself.
+These proofs begin with the records that src/census hands over, and end with a report's rows. They
+don't rule out a panic, or cover the handlers' few lines that join the two.
+
+Checked at run time, on every write:
+- By the database: halves are paired one to one and share a bed, beds don't overlap, a scheme's
+  merges run upward and don't overlap, and no group contains itself.
+- By src/access, which alone gives out a table to write to: the caller has the role, a collector
+  doesn't set or change an identification, a specialist doesn't add a specimen or change its other
+  fields, and a researcher reaches only their own schemes and merges.
 
 Only tested:
-- The SQL that counts a pair once and sums the rock, finding the groups that hold a taxon, choosing
-  which beds a merge takes, and writing the replies. A script checks abundance and diversity against
-  exact arithmetic, on 200,000 specimens.
+- Reading the records, including the SQL that counts a pair once and sums the rock, and writing the
+  replies. Runs of random writes are compared with a plain model: which are accepted, the records
+  that they leave, and abundance and diversity under each scheme.
+- All three reports on 200,000 specimens, against exact arithmetic. That script needs `psql`.
 - That the formula is the mean over all possible samples, by drawing every one from small beds.
-- Dissimilarity, against a plain search for the best matching, and the order of the changes.
-- Roles, tokens, retries, and writes that race.
+- That dissimilarity is what the best matching leaves over when some names are vague.
+- That each route asks for the right role, and that a member can't learn another's roles.
+- Tokens, retries, requests that race, and that random requests get no 500.
 
 The sums are in src/taxonomy, community, section, rarefaction, ranking and turnover, which use no
 database. src/census reads their input, src/database has the tables, and src/access says who may
