@@ -1,6 +1,9 @@
+import json
 import keys
-import server/scenarios
-import ./helpers { add_member, created, post_taxon, test_keys, with_server }
+import random { Rng }
+import sim
+import server/scenarios { TestClient }
+import ./helpers { add_member, created, post_bed, post_slab, post_taxon, test_keys, with_server }
 
 with Keys, keys.KeyChecks = test_keys()
 
@@ -18,6 +21,108 @@ test "a species that's pasted from a paper can't be listed a second time" with s
     ] {
       reply = post_taxon(sam, pasted, :species)
       expect reply.status() == 409 and reply.text_at("code") == "name_taken"
+    }
+  })
+}
+
+// The records whose names are unique.
+table Named | path: Str    | field: Str {
+  bed       | "/beds"      | "name"
+  slab      | "/slabs"     | "label"
+  specimen  | "/specimens" | "label"
+  taxon     | "/taxa"      | "name"
+  scheme    | "/schemes"   | "name"
+}
+
+// No two records that are sent with different numbers can clash, except by their names.
+fn Named.body(self, name: Str, number: Int) -> Text {
+  body = json.object().put(@field, name)
+  match self {
+    :bed => body.put("base_mm", number).put("top_mm", number + 1).finish()
+    :slab => body.put("bed_id", 1).put("volume_cm3", 500).finish()
+    :specimen => body.put("slab_id", 1).finish()
+    :taxon => body.put("rank", "species").finish()
+    :scheme => body.finish()
+  }
+}
+
+fn member_with_a_slab() -> TestClient {
+  ann = add_member("ann")
+  _ = created(post_slab(ann, "First", created(post_bed(ann, "First", -10, 0)), 500))
+  ann
+}
+
+// Draws from Unicode's own tables, with each of a property's ranges as likely as any other.
+fn char_that_is(property: Str, edit rng: Rng) -> Char {
+  ends = unicode.property_ranges(property) else panic("it's a Unicode property")
+  loop {
+    range = 2 * rng.below(ends.size / 2)
+    code = rng.between(ends[range], ends[range + 1])
+    if Char.of(u32(code)) is some(char) and not char.is_unsafe_to_print() { return char }
+  }
+}
+
+// Returns another way to write `name`, which someone would read as the same.
+fn respelled(name: Str, edit rng: Rng) -> Text {
+  var written = ""
+  for char in name.chars {
+    plain = "{char}"
+    ways: List<Text> = match char {
+      ' ' => ["{char_that_is("White_Space", edit rng)}", " \u{a0}", "\u{2009} "]
+      '-' => ["-", "\u{2010}", "\u{2011}", "\u{2012}", "\u{2013}", "\u{2212}"]
+      '\'' => ["'", "\u{2018}", "\u{2019}"]
+      else => [copy plain, unicode.upper(plain), unicode.lower(plain), unicode.nfd(plain)]
+    }
+
+    for part in ways[rng.below(ways.size)].chars {
+      written.push_char(part)
+      if rng.chance(0.1) {
+        written.push_char(char_that_is("Default_Ignorable_Code_Point", edit rng))
+      }
+    }
+  }
+
+  if rng.chance(0.2) { written = "\u{feff} {written} \u{200b}" }
+  written.replace("fi", "\u{fb01}")
+}
+
+test "no two records of a kind have names that read the same" (seed: sim.Seed) with scenarios {
+  with_server(() => {
+    ann = member_with_a_slab()
+    var rng = random.new(seed)
+    for kind in Named.all {
+      name = "Éloi's field Ö-12"
+      _ = created(ann.post(kind.path, kind.body(respelled(name, edit rng), 0)))
+      other = created(ann.post(kind.path, kind.body("Other", 1)))
+      for _ in 0..8 {
+        body = kind.body(respelled(name, edit rng), 2)
+        expect ann.post(kind.path, body).text_at("code") == "{kind.field}_taken"
+        if kind != :scheme {
+          expect ann.patch("{kind.path}/{other}", body).text_at("code") == "{kind.field}_taken"
+        }
+      }
+    }
+  })
+}
+
+test "names that read differently are all taken, and kept as they were typed" with scenarios {
+  with_server(() => {
+    ann = member_with_a_slab()
+    names = [
+      "Pré 12",
+      "Pre 12",
+      "Pré 1 2",
+      "Pré 1-2",
+      "Pré 1.2",
+      "Pré 12'",
+      "Pré\u{a0}13",
+      "澄江",
+      "凯里",
+    ]
+    for kind in Named.all {
+      for number, name in names {
+        expect ann.post(kind.path, kind.body(name, number)).text_at(kind.field) == name
+      }
     }
   })
 }
