@@ -29,10 +29,15 @@
 6. Abundance is measured against all the rock that was split, including slabs with no fossils.
 7. Only collectors change the field records, only specialists identify, and nobody else edits a
    researcher's merges.
+8. No two beds, slabs, specimens or taxa have names that read the same, and nor do two of one
+   researcher's schemes.
 
 ## Other rules
-- Names and labels have 1 to 100 characters and no stray spaces. Those of beds, slabs, specimens and
-  taxa are unique, ignoring case, and so are the names of one researcher's schemes.
+- Names and labels have 1 to 100 characters, with no space at either end and no two plain spaces in
+  a row. They're kept as typed. Account and merge names needn't be unique.
+- Two names read the same if they differ only in case, in invisible characters, in the kind of space,
+  hyphen or apostrophe, or in how a character is written, as with "ﬁ" and "fi", or "²" and "2".
+  Accents count, and so do letters of another alphabet that happen to look alike.
 - Beds may touch or leave gaps, but can't overlap. Heights are within 10 km of the datum, and a
   slab is from 1 cm³ to 1,000 m³.
 - Any collector may correct any field record, and any specialist any identification. Only the latest

@@ -7,7 +7,7 @@ beds for any report. SPEC.md is the brief, and NOTES.md has the rules and the op
 
 ## Running it
 Build it with `stet build`, which writes tmp/main. It needs Postgres 14 or later, and makes its own
-tables.
+tables. The database has to be in UTF-8, with a locale other than plain C, or "É" and "é" will differ.
 
     export ADMIN_TOKEN=$(openssl rand -hex 16)
     kit/bin/with-database tmp/main &
@@ -33,6 +33,11 @@ The two halves are one specimen, so the last reply is:
 
     {"sample_size":1,"units":[{"name":"Great Marrella","bed_ids":[1],"base_mm":0,"top_mm":40,
     "identified":1,"observed_species":1,"expected_species":1.0000,"rank":1}]}
+
+If an upgrade stops at a migration with error 23505, two stored names read the same. Find them as
+below, in the table that the error names, and rename or delete one through the older build.
+
+    select array_agg(id) from taxon group by name_key(name) having count(*) > 1
 
 ## Records
 Every request but `GET /healthz` needs a bearer token. Anyone on the team may read anything but the
@@ -101,7 +106,7 @@ don't rule out a panic, or cover the handlers' few lines that join the two.
 
 Checked at run time, on every write:
 - By the database: halves are paired one to one and share a bed, beds don't overlap, a scheme's
-  merges run upward and don't overlap, and no group contains itself.
+  merges run upward and don't overlap, no group contains itself, and names are unique.
 - By src/access, which alone gives out a table to write to: the caller has the role, a collector
   doesn't set or change an identification, a specialist doesn't add a specimen or change its other
   fields, and a researcher reaches only their own schemes and merges.
@@ -113,6 +118,7 @@ Only tested:
 - All three reports on 200,000 specimens, against exact arithmetic. That script needs `psql`.
 - That the formula is the mean over all possible samples, by drawing every one from small beds.
 - That dissimilarity is what the best matching leaves over when some names are vague.
+- Which spellings of a name count as the same one.
 - That each route asks for the right role, and that a member can't learn another's roles.
 - Tokens, retries, requests that race, and that random requests get no 500.
 

@@ -152,5 +152,47 @@ pub Migrations is db.Schema {
         """,
       message: "That would put a bed in two of a scheme's merges.",
     ),
+    // Two names have the same key if they read the same. It drops the characters that Unicode calls
+    // default ignorable, and evens out accents, ligatures, spaces, hyphens, apostrophes and case.
+    db.step(
+      "create_name_key",
+      """
+        create function name_key(name text) returns text immutable parallel safe
+        return lower(translate(
+          btrim(regexp_replace(
+            normalize(regexp_replace(name,
+              '[\\u00ad\\u034f\\u061c\\u115f\\u1160\\u17b4\\u17b5\\u180b-\\u180f\\u200b-\\u200f'
+                || '\\u202a-\\u202e\\u2060-\\u206f\\u3164\\ufe00-\\ufe0f\\ufeff\\uffa0\\ufff0-\\ufff8'
+                || '\\U0001bca0-\\U0001bca3\\U0001d173-\\U0001d17a\\U000e0000-\\U000e0fff]',
+              '', 'g'), nfkc),
+            '[ \\u1680]+', ' ', 'g')),
+          U&'\\2010\\2012\\2013\\2212\\2018\\2019', '----' || chr(39) || chr(39)))
+        """,
+    ),
+    db.step(
+      "key_bed_names",
+      "drop index bed_name; create unique index bed_name on bed (name_key(name))",
+    ),
+    db.step(
+      "key_slab_labels",
+      "drop index slab_label; create unique index slab_label on slab (name_key(label))",
+    ),
+    db.step(
+      "key_taxon_names",
+      "drop index taxon_name; create unique index taxon_name on taxon (name_key(name))",
+    ),
+    db.step(
+      "key_scheme_names",
+      "drop index scheme_name; create unique index scheme_name on scheme (author_id, name_key(name))",
+    ),
+    // There may be millions of specimens, so this index is built without locking them.
+    db.step(
+      "index_specimen_label_keys",
+      "create unique index concurrently if not exists specimen_label_key on specimen (name_key(label))",
+    ),
+    db.step(
+      "key_specimen_labels",
+      "drop index specimen_label; alter index specimen_label_key rename to specimen_label",
+    ),
   ]
 }

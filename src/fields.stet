@@ -5,7 +5,7 @@ import server/owned
 // Reads a list's `after` and `limit` from the query string.
 pub type Paging = owned.Wanted<500>
 
-// Stray spaces are refused, so that two names which look alike can't stand for different things.
+// It's kept as it was typed. Where it has to be unique, the database compares it by `name_key`.
 pub type Name = Text where is_name(it), "must be 1 to 100 characters, with no stray spaces"
 
 pub fn is_name(text: Str) -> Bool {

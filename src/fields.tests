@@ -2,7 +2,12 @@ import json
 import keys
 import random { Rng }
 import sim
+import sql
+import server/db { Schema }
 import server/scenarios { TestClient }
+import server/test_db
+import ./database
+import ./main
 import ./helpers { add_member, created, post_bed, post_slab, post_taxon, test_keys, with_server }
 
 with Keys, keys.KeyChecks = test_keys()
@@ -124,5 +129,15 @@ test "names that read differently are all taken, and kept as they were typed" wi
         expect ann.post(kind.path, kind.body(name, number)).text_at(kind.field) == name
       }
     }
+  })
+}
+
+test "a name that was stored before names had keys is kept, and counts as taken" with scenarios {
+  before_keys = database.Migrations.steps[..13]
+  pasted: Sql = "insert into taxon (name, rank) values ('Ottoia\u{a0}prolifica', 'genus')"
+  test_db.run(main.main, before_keys, inserts: [pasted], () => {
+    sam = add_member("sam", [:specialist])
+    expect sam.patch("/taxa/1", `{"rank":"species"}`).text_at("name") == "Ottoia\u{a0}prolifica"
+    expect post_taxon(sam, "Ottoia prolifica", :species).text_at("code") == "name_taken"
   })
 }
