@@ -102,12 +102,14 @@ fn chances_of_missing(total: Size, sample_size: SampleSize) -> List<Chance> {
 pub fn expected_species(community: Community, sample_size: SampleSize) -> Species? {
   claim (result is none) == (community.identified < sample_size)
 
-  // It's the exact expectation, rounded to four places.
+  // It's the exact expectation, rounded to four places. The scale is written out, so that coarser
+  // chances can't loosen the bound.
+  spec last_place = 100_000_000_000_000
   claim if result is some(species) {
     is_near(
-      species.units * parts_per_species_unit,
+      species.units * last_place,
       exact_expectation(community.tallies.values(), community.identified, sample_size),
-      parts_per_species_unit / 2 + most_error(community.tallies.values()),
+      last_place / 2 + most_error(community.tallies.values()),
     )
   }
 

@@ -71,11 +71,15 @@ fn abundance(unit: Unit, taxa: Map<Int, Taxon>) -> UnitAbundance {
     and result.unidentified == unit.community.unidentified
     and result.per_m3 == per_cubic_meter(result.specimens, unit.volume_cm3)
 
-  // It lists just the taxa that were found, each with its members, against all of the rock.
+  // It lists the unit's taxa, each with its members, against all of the rock.
   claim is_permutation(result.taxa.map(row => row.taxon_id), unit.community.tallies.keys())
   claim every row in result.taxa {
     row.specimens == specimens_in(unit.community.tallies, row.taxon_id)
       and row.per_m3 == per_cubic_meter(row.specimens, unit.volume_cm3)
+  }
+
+  claim every row in result.taxa {
+    taxa.get(row.taxon_id) is some(taxon) and row.name == taxon.name and row.rank == taxon.rank
   }
 
   var found = unit.community.tallies.map((id, tally) => TaxonAbundance {
