@@ -1,23 +1,34 @@
 # Notes
 
 ## Open questions about the spec
+- **Should turnover be measured at equal sample sizes too?** It isn't: `sample_size` only decides
+  which beds take part, and each is then compared whole. So chance can make a small bed look like the
+  sharpest change. In a trial at a size of 30, a bed of 30 scored 0.37 against a bed of 2,000 from
+  the same community, while a real change between beds of 2,000 scored 0.27. The alternative is the
+  mean over equal samples. That treats all beds alike, but even identical beds would score above 0.
 - **When is a member of a group "already present" in a rarefied sample?** We judge that inside each
   sample that could be drawn, and not once for the whole bed. A sample that holds "some trilobite"
   but none of the bed's named trilobites gains a species from it, just as it would have if digging
   had stopped there. Judging by the whole bed would make the answer depend on how much was dug.
 - **Do unidentified specimens make a bed large enough to rank?** We say no. They count toward
-  abundance, but samples are drawn only from specimens that are identified at least to a group.
+  abundance, but samples are drawn only from specimens that are identified at least to a group. So
+  while specialists have done some groups and not others, both ranks and turnover are skewed, and
+  only the abundance report shows how many specimens are waiting.
 - **What if the two halves of a fossil were identified differently?** The more precise name is used
   if it lies within the other. If they conflict, the fossil counts as the narrowest group that holds
-  both, or as unidentified if there is none, until specialists make the two agree.
+  both, or as unidentified if there is none, until specialists make the two agree. Nothing lists
+  such fossils, and `identified=false` goes by each half, so it doesn't find them.
 - **Can a fossil's halves lie in two beds?** We say no, and refuse the pairing as a likely mistake.
   For a fossil that lies exactly on a contact, log only one half.
 - **How is change in a community measured?** By the share of specimens that have no match in the
   other bed, once both are scaled to the same size. That is Bray-Curtis dissimilarity on
   proportions, except that a specimen named only to a group can match any member of that group. So
-  vague names can hide a change, but can't invent one.
+  vague names can hide a change, but can't invent one. Specimens with no name at all can.
 - **Is a merge for everyone?** We say no. It belongs to one researcher's scheme, and applies only to
   reports that ask for that scheme.
+- **Should a merge keep its beds when their heights are corrected?** We say no. It's whatever lies
+  between its two ends, so a collector who moves a bed past others can change what it pools, and its
+  author isn't told. The alternative is to refuse the correction.
 
 ## Rules that must always hold
 1. The two halves of a fossil count as one specimen, and no half belongs to two fossils.
@@ -43,9 +54,9 @@
 - Any collector may correct any field record, and any specialist any identification. Only the latest
   identification of each half is kept.
 - A record that others refer to can't be deleted. Deleting one half of a fossil leaves the other as
-  a specimen by itself, and deleting a scheme deletes its merges.
+  a specimen by itself, with only its own identification. Deleting a scheme deletes its merges.
 - A correction is refused if it would put a fossil's halves in two beds. To move facing slabs,
-  separate their pairs, move them, and pair them again.
+  separate their pairs, move them, and pair them again. Until then, each half counts as a specimen.
 - A merge may take beds of any thickness, and takes in any bed that's later logged between its ends.
 - A bed's heights can't be corrected in a way that turns a merge over or makes two overlap, and a
   merge's end bed can't be deleted. The scheme's author has to remove the merge first. If they've

@@ -63,10 +63,12 @@ accounts, and each write takes a role. A `?` marks what may be left out.
 - `GET` lists each kind as `{"items": […], "next": …}`, and takes `limit` and `after`. Slabs can be
   filtered by `bed_id`, and specimens by `slab_id`, `taxon_id` or `identified=false`.
 - `GET /specimens/:id` shows both halves of a fossil, and the taxon that it's `counted_as`.
-- A write that's sent again with the same `Idempotency-Key` header is done only once.
+- A write that's sent again within a day, with the same `Idempotency-Key` header, is done only once.
+  The exception is asking for a token, which replaces the last one each time.
 
 ## Reports
 A *unit* is a bed, or a merge if you add `scheme_id` to the query. Units are listed from the bottom up.
+A misspelled parameter is ignored, so check `bed_ids` to see that a scheme was applied.
 
 - **`GET /reports/abundance`** gives each unit's specimens and `per_m3`, in all and for each taxon.
   A group's figure includes its members. `per_m3` is null if no rock has been split.
@@ -89,8 +91,8 @@ Proved, for every call that returns:
   beds are joined. A unit has all the rock and fossils of its own beds, and no others.
 - Each of those fossils counts once for the taxon that its halves give it and each group that holds
   that, and for no other. A name adds a species just if no specimen is counted as one of its members.
-- Abundance has one row for each taxon and group that was counted. Each count per cubic meter is
-  against all of the unit's rock, and is right to the nearest hundredth.
+- Abundance has one row for each taxon and group that was counted, under its own name. Each count
+  per cubic meter is against all of the unit's rock, and is right to the nearest hundredth.
 - Expected species is within 0.00005 of the hypergeometric formula's exact value, plus about
   10⁻¹⁸ for each specimen at each rank. A sample of the whole unit gives the species that were seen.
 - A unit is unranked exactly when it has too few identified specimens. Otherwise its rank is 1 more
@@ -117,6 +119,7 @@ Only tested:
   that they leave, and abundance and diversity under each scheme.
 - All three reports on 200,000 specimens, against exact arithmetic. That script needs `psql`.
 - That the formula is the mean over all possible samples, by drawing every one from small beds.
+- That abundance lists the commonest taxa first, and none that weren't found.
 - That dissimilarity is what the best matching leaves over when some names are vague.
 - Which spellings of a name count as the same one.
 - That each route asks for the right role, and that a member can't learn another's roles.

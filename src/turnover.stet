@@ -129,7 +129,7 @@ fn dissimilarity(one: Community, other: Community) -> Share {
   claim 0.0 <= result <= 1.0
   claim if has_nothing_in_common(one, other) { result == 1.0 }
 
-  // Neither more digging nor vaguer names can invent a change.
+  // The same proportions show no change, even if one's names are vaguer.
   claim if is_a_vaguer_view(one, other) or is_a_vaguer_view(other, one) { result == 0.0 }
 
   // To four places, it's at most the Bray-Curtis measure, and only vague names make it less.
