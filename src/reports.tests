@@ -1,6 +1,8 @@
 import keys
 import tasks
+import server/db
 import server/scenarios { Reply, TestClient }
+import server/test_db
 import ./helpers {
   add_member, created, new_scheme, post_merge, post_bed, post_slab, post_specimen, post_taxon,
   put_identification, put_other_half, test_keys, with_server,
@@ -32,6 +34,23 @@ fn dig(client: TestClient, name: Str, base_mm: Int, finds: [Int?]) -> Int {
     specimen = created(post_specimen(client, "{name} {at}", slab))
     if find is some(taxon) {
       expect put_identification(client, specimen, taxon).status() == 200
+    }
+  }
+
+  bed
+}
+
+// Like `dig`, for more specimens than are quick to log one by one. It takes a count for each taxon.
+fn dig_many(client: TestClient, name: Str, base_mm: Int, counts: [(Int, Int)]) -> Int {
+  bed = dig(client, name, base_mm, [])
+  with db.Pool = db.new_pool(), db.Db = test_db.of_scene() {
+    for (taxon, count) in counts {
+      prefix = "{name} {taxon} "
+      _ = db.execute("""
+        insert into specimen (label, slab_id, logged_by, taxon_id, identified_by)
+        select {prefix}::text || number, slab.id, 1, {taxon}, 1
+        from slab, generate_series(1, {count}::bigint) number where slab.bed_id = {bed}
+        """)
     }
   }
 
@@ -196,6 +215,21 @@ test "the sharpest change comes first, and beds that are too small are passed ov
     _ = created(post_merge(ann, scheme, thin, thick))
     merged = ann.get("/reports/turnover?sample_size=2&scheme_id={scheme}")
     expect column(merged, "changes", "dissimilarity") == "0.6667 0.3333 0.0000"
+  })
+}
+
+test "a small bed's chance difference isn't listed ahead of a real change" {
+  with_server(() => {
+    ann = open_quarry()
+    _ = dig_many(ann, "A", 0, [(marrella, 3), (ottoia, 1)])
+    _ = dig_many(ann, "B", 10, [(marrella, 50), (ottoia, 50)])
+    _ = dig_many(ann, "C", 20, [(marrella, 70), (ottoia, 30)])
+
+    report = ann.get("/reports/turnover?sample_size=4")
+    expect column(report, "changes", "lower.name") == `"B" "A"`
+    expect column(report, "changes", "dissimilarity") == "0.2000 0.2500"
+    expect column(report, "changes", "by_chance") == "0.0551 0.1949"
+    expect column(report, "changes", "beyond_chance") == "0.1449 0.0551"
   })
 }
 
