@@ -60,3 +60,46 @@ test "it's the share that the best matching leaves over" (one: SmallBed, other: 
   expect change(repeated(one, 1), repeated(other, 1)) == left_over
   expect change(repeated(other, 7), repeated(one, 1)) == left_over
 }
+
+// The mean Bray-Curtis dissimilarity of two piles of these sizes, over every way to deal them. With
+// under 32 specimens it's never halfway between two figures, so only one rounding is right.
+fn mean_of_every_deal(one: SmallBed, other: SmallBed) -> Share {
+  pooled = one + other
+  var differences = 0, totals = 0
+  for deal in 0..1 << pooled.size {
+    var ours = List<Kind>(), theirs = List<Kind>()
+    for at, kind in pooled {
+      if ((deal >> at) & 1) == 1 { ours.push(kind) } else { theirs.push(kind) }
+    }
+
+    if ours.size != one.size { continue }
+    for kind in Kind.all {
+      our_share = ours.count(each => each == kind) * theirs.size
+      their_share = theirs.count(each => each == kind) * ours.size
+      differences += (our_share - their_share).abs()
+      totals += our_share + their_share
+    }
+  }
+
+  Share.from_ratio(differences, totals, :half_up) else panic("there's at least one deal")
+}
+
+fn unit_of(bed: SmallBed) -> Unit {
+  community = community_of(repeated(bed, 1))
+  Unit { name: "", bed_ids: [], base_mm: 0, top_mm: 0, volume_cm3: 0, community }
+}
+
+type SmallSection = List<SmallBed> where 2 <= it.size <= 5
+
+test "changes are listed by how far they go beyond what dealing gives" (beds: SmallSection) {
+  var expected = List<(Share, Int)>()
+  for lower in 0..beds.size - 1 {
+    (one, other) = (beds[lower], beds[lower + 1])
+    beyond = change(repeated(one, 1), repeated(other, 1)) - mean_of_every_deal(one, other)
+    expected.push((max(beyond, 0.0), lower))
+  }
+
+  expected.sort_by(((beyond, lower)) => (-beyond.units, lower))
+  listed = boundaries(beds.map(bed => unit_of(bed)), 1)
+  expect listed.map(boundary => Int(boundary.lower)) == expected.map(((_, lower)) => lower)
+}
