@@ -1,11 +1,6 @@
 # Notes
 
 ## Open questions about the spec
-- **Should turnover be measured at equal sample sizes too?** It isn't: `sample_size` only decides
-  which beds take part, and each is then compared whole. So chance can make a small bed look like the
-  sharpest change. In a trial at a size of 30, a bed of 30 scored 0.37 against a bed of 2,000 from
-  the same community, while a real change between beds of 2,000 scored 0.27. The alternative is the
-  mean over equal samples. That treats all beds alike, but even identical beds would score above 0.
 - **When is a member of a group "already present" in a rarefied sample?** We judge that inside each
   sample that could be drawn, and not once for the whole bed. A sample that holds "some trilobite"
   but none of the bed's named trilobites gains a species from it, just as it would have if digging
@@ -42,6 +37,10 @@
    researcher's merges.
 8. No two beds, slabs, specimens or taxa have names that read the same, and nor do two of one
    researcher's schemes.
+9. No change is listed ahead of one that's further beyond chance, and the same records always give
+   the same report.
+10. `beyond_chance` is never below 0 or above `dissimilarity`, so units with the same proportions
+    show no change, even if one's names are vaguer.
 
 ## Other rules
 - Names and labels have 1 to 100 characters, with no space at either end and no two plain spaces in

@@ -76,9 +76,18 @@ A misspelled parameter is ignored, so check `bed_ids` to see that a scheme was a
   among N identified specimens drawn at random, and a rank, where 1 is richest. The last two are
   null for a unit with fewer than N identified specimens.
 - **`GET /reports/turnover?sample_size=N`** compares each unit that's large enough with the next such
-  one up, sharpest change first, and names any that it `skipped` between them. `dissimilarity` is 0
-  for the same proportions and 1 for nothing in common. It uses all of a unit's identified
-  specimens, and chance alone raises it for small units, so choose an N that you trust.
+  one up, and names any that it `skipped` between them. N only decides which units take part, and
+  each is then compared by all of its identified specimens. A change has three figures:
+  - `dissimilarity` is 0 for the same proportions and 1 for nothing in common.
+  - `by_chance` is what chance alone would give units of these sizes. Pool their specimens, and deal
+    them into two piles of the units' own sizes. It's the mean, over every possible deal, of the plain
+    Bray-Curtis dissimilarity of the piles' proportions, in which a group doesn't match its members.
+  - `beyond_chance` is the first less the second, or 0 if that's negative. Changes are listed by it,
+    greatest first, and equal ones from the bottom up.
+
+Turnover has limits. It's no test of significance. A small unit's figure is still less sure than a
+large one's. And a change can be hidden where one unit's names are much vaguer than the other's,
+since vague names lower `dissimilarity` but count as kinds of their own in `by_chance`.
 
 With 2 million specimens in 1,000 beds, each report took 2 to 4 seconds, and the server 125 MB.
 

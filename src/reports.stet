@@ -153,7 +153,15 @@ fn diversity(units: [Unit], sample_size: SampleSize) -> DiversityReport {
 
 // ## Turnover
 data TurnoverReport is Json { sample_size: Int, changes: List<Change> }
-data Change { lower: Heading, upper: Heading, skipped: List<Heading>, dissimilarity: Share }
+
+data Change {
+  lower: Heading,
+  upper: Heading,
+  skipped: List<Heading>,
+  dissimilarity: Share,
+  by_chance: Share,
+  beyond_chance: Share,
+}
 
 fn report_turnover(
   _: SignedIn<Text>,
@@ -172,12 +180,22 @@ fn changes(units: [Unit], sample_size: SampleSize) -> TurnoverReport {
   spec boundaries = turnover.boundaries(units, sample_size)
   claim result.sample_size == sample_size and result.changes.size == boundaries.size
   claim every at, change in result.changes {
-    Boundary { lower, upper, dissimilarity } = boundaries[at]
+    Boundary { lower, upper, dissimilarity, by_chance } = boundaries[at]
     change.lower.is_of(units[lower])
       and change.upper.is_of(units[upper])
       and change.dissimilarity == dissimilarity
+      and change.by_chance == by_chance
+      and change.beyond_chance.units == max(dissimilarity.units - by_chance.units, 0)
       and change.skipped.size == upper - lower - 1
       and every gap, skipped in change.skipped { skipped.is_of(units[lower + 1 + gap]) }
+  }
+
+  // Allowing for chance never invents a change, and never lets a lesser one come first.
+  claim every change in result.changes { 0.0 <= change.beyond_chance <= change.dissimilarity }
+  claim every later in 0..result.changes.size {
+    every earlier in 0..later {
+      result.changes[earlier].beyond_chance >= result.changes[later].beyond_chance
+    }
   }
 
   TurnoverReport {
@@ -187,6 +205,8 @@ fn changes(units: [Unit], sample_size: SampleSize) -> TurnoverReport {
       upper: heading(units[boundary.upper]),
       skipped: units[boundary.lower + 1..boundary.upper].map(unit => heading(unit)),
       dissimilarity: boundary.dissimilarity,
+      by_chance: boundary.by_chance,
+      beyond_chance: boundary.beyond_chance(),
     }),
   }
 }

@@ -214,7 +214,8 @@ test "the sharpest change comes first, and beds that are too small are passed ov
     scheme = new_scheme(ann, "Coarse")
     _ = created(post_merge(ann, scheme, thin, thick))
     merged = ann.get("/reports/turnover?sample_size=2&scheme_id={scheme}")
-    expect column(merged, "changes", "dissimilarity") == "0.6667 0.3333 0.0000"
+    expect column(merged, "changes", "dissimilarity") == "0.6667 0.0000 0.3333"
+    expect column(merged, "changes", "beyond_chance") == "0.0667 0.0000 0.0000"
   })
 }
 
@@ -230,6 +231,73 @@ test "a small bed's chance difference isn't listed ahead of a real change" {
     expect column(report, "changes", "dissimilarity") == "0.2000 0.2500"
     expect column(report, "changes", "by_chance") == "0.0551 0.1949"
     expect column(report, "changes", "beyond_chance") == "0.1449 0.0551"
+  })
+}
+
+// Returns each change's units, dissimilarity, by_chance and beyond_chance.
+fn figures(report: Reply) -> List<Text> {
+  List.filled_by(report.int_at("changes.size"), at => {
+    names = ["lower", "upper"].map(side => report.text_at("changes.{at}.{side}.name"))
+    shares = ["dissimilarity", "by_chance", "beyond_chance"].map(
+      field => report.json_at("changes.{at}.{field}")
+    )
+    "{names.join(" to ")}: {shares.join(" ")}"
+  })
+}
+
+test "a fossil's two halves are dealt as one specimen" {
+  with_server(() => {
+    ann = open_quarry()
+    _ = dig(ann, "A", 0, [marrella, marrella])
+    _ = dig(ann, "B", 10, [ottoia, ottoia])
+    before = ann.get("/reports/turnover?sample_size=2")
+    expect figures(before) == ["A to B: 1.0000 0.3333 0.6667"]
+
+    half = created(ann.post("/specimens", `{"label":"b","slab_id":1,"other_half_id":1}`))
+    expect put_identification(ann, half, marrella).status() == 200
+    expect ann.get("/reports/turnover?sample_size=2").body == before.body
+  })
+}
+
+test "changes that chance accounts for are listed from the bottom up" {
+  with_server(() => {
+    ann = open_quarry()
+    _ = dig(ann, "A", 0, [marrella, ottoia])
+    _ = dig(ann, "B", 10, [marrella, ottoia])
+    _ = dig(ann, "C", 20, [marrella])
+    _ = dig(ann, "D", 30, [ottoia])
+    expect figures(ann.get("/reports/turnover?sample_size=1")) == [
+      "A to B: 0.0000 0.3333 0.0000",
+      "B to C: 0.5000 0.6667 0.0000",
+      "C to D: 1.0000 1.0000 0.0000",
+    ]
+  })
+}
+
+test "a group matches its members in dissimilarity, but not in by_chance" {
+  with_server(() => {
+    ann = open_quarry()
+    arthropoda = created(post_taxon(ann, "Arthropoda", :phylum))
+    canadaspis = created(post_taxon(ann, "Canadaspis perfecta", :species, arthropoda))
+    expect ann.patch("/taxa/{marrella}", "\{\"parent_id\":{arthropoda}}").status() == 200
+    _ = dig_many(ann, "A", 0, [(marrella, 2), (canadaspis, 2)])
+    _ = dig_many(ann, "B", 10, [(arthropoda, 4)])
+    _ = dig_many(ann, "C", 20, [(marrella, 1), (ottoia, 3)])
+    expect figures(ann.get("/reports/turnover?sample_size=4"))
+      == ["B to C: 0.7500 0.4143 0.3357", "A to B: 0.0000 0.3429 0.0000"]
+  })
+}
+
+test "a merge is pooled before it's dealt" {
+  with_server(() => {
+    ann = open_quarry()
+    bottom = dig_many(ann, "A", 0, [(marrella, 1_000)])
+    top = dig_many(ann, "B", 10, [(ottoia, 1_000)])
+    _ = dig_many(ann, "C", 20, [(marrella, 1_100), (ottoia, 900)])
+    scheme = new_scheme(ann, "Coarse")
+    _ = created(post_merge(ann, scheme, bottom, top))
+    expect figures(ann.get("/reports/turnover?sample_size=30&scheme_id={scheme}"))
+      == ["Beds 1 to 2 to C: 0.0500 0.0126 0.0374"]
   })
 }
 

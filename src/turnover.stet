@@ -1,6 +1,7 @@
 // How much the community changes from each unit to the next one up.
 part proofs/turnover
 
+import ./chance
 import ./community { Community, Tally, members_in, named_in, specimens_in, specimens_within }
 import ./rarefaction { SampleSize }
 import ./section { Unit }
@@ -8,7 +9,9 @@ import ./section { Unit }
 pub type Share = Decimal(4)
 
 // `lower` and `upper` are positions among the units. Any between them were too small to compare.
-pub data Boundary { lower: Size, upper: Size, dissimilarity: Share }
+pub data Boundary { lower: Size, upper: Size, dissimilarity: Share, by_chance: Share }
+
+pub fn Boundary.beyond_chance(self) -> Share { max(@dissimilarity - @by_chance, 0.0) }
 
 // Both units are large enough to compare, and none between them is.
 spec fn are_neighbors(lower: Int, upper: Int, units: [Unit], sample_size: Int) -> Bool {
@@ -19,11 +22,11 @@ spec fn are_neighbors(lower: Int, upper: Int, units: [Unit], sample_size: Int) -
 }
 
 spec fn Boundary.comes_before(self, other: Boundary) -> Bool {
-  @dissimilarity > other.dissimilarity
-    or (@dissimilarity == other.dissimilarity and @upper <= other.lower)
+  @beyond_chance() > other.beyond_chance()
+    or (@beyond_chance() == other.beyond_chance() and @upper <= other.lower)
 }
 
-// Returns the sharpest change first, and of equal ones the lowest.
+// Returns the change that's furthest beyond chance first, and of equal ones the lowest.
 pub fn boundaries(units: [Unit], sample_size: SampleSize) -> List<Boundary> {
   proved require section.are_classified_alike(units)
 
@@ -31,6 +34,10 @@ pub fn boundaries(units: [Unit], sample_size: SampleSize) -> List<Boundary> {
     are_neighbors(boundary.lower, boundary.upper, units, sample_size)
       and boundary.dissimilarity
         == dissimilarity(units[boundary.lower].community, units[boundary.upper].community)
+      and boundary.by_chance == chance.mean_dissimilarity(
+        units[boundary.lower].community,
+        units[boundary.upper].community,
+      )
   }
 
   // No pair of neighbors is left out.
@@ -65,13 +72,14 @@ pub fn boundaries(units: [Unit], sample_size: SampleSize) -> List<Boundary> {
     if unit.community.identified < sample_size { continue }
     if last_compared is some(lower) {
       change = dissimilarity(units[lower].community, unit.community)
-      found.push(Boundary { lower, upper, dissimilarity: change })
+      by_chance = chance.mean_dissimilarity(units[lower].community, unit.community)
+      found.push(Boundary { lower, upper, dissimilarity: change, by_chance })
     }
 
     last_compared = upper
   }
 
-  found.sorted_by(boundary => -boundary.dissimilarity.units)
+  found.sorted_by(boundary => -boundary.beyond_chance().units)
 }
 
 // From here on, each community's counts are scaled by the other's size, so both are as large.

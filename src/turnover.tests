@@ -84,6 +84,15 @@ fn mean_of_every_deal(one: SmallBed, other: SmallBed) -> Share {
   Share.from_ratio(differences, totals, :half_up) else panic("there's at least one deal")
 }
 
+test "by_chance is the mean over every deal, in whatever order the records come" (
+  one: SmallBed,
+  other: SmallBed,
+) {
+  [boundary] = boundaries([unit_of(one), unit_of(other)], 1) else panic("both are large enough")
+  expect boundary.by_chance == mean_of_every_deal(one, other)
+  expect boundaries([unit_of(other.reversed()), unit_of(one.reversed())], 1) == [boundary]
+}
+
 fn unit_of(bed: SmallBed) -> Unit {
   community = community_of(repeated(bed, 1))
   Unit { name: "", bed_ids: [], base_mm: 0, top_mm: 0, volume_cm3: 0, community }

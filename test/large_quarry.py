@@ -13,7 +13,7 @@ import time
 import urllib.request
 from collections import Counter, defaultdict
 from fractions import Fraction
-from math import comb
+from math import comb, fsum
 
 SPECIMENS = int(os.environ.get("SPECIMENS", 200_000))
 BEDS = int(os.environ.get("BEDS", 200))
@@ -161,6 +161,41 @@ def dissimilarity(quarry, lower_ids, upper_ids):
     return unmatchable[None] - 1
 
 
+def by_chance(quarry, lower_ids, upper_ids):
+    """Weighs each way that a name could be split, where the server has a closed form.
+
+    Exact fractions would be too slow here, and these floats are good to about 10^-12.
+    """
+    lower, upper = quarry.fossils_in(lower_ids), quarry.fossils_in(upper_ids)
+    del lower[None], upper[None]
+    ours, theirs = sum(lower.values()), sum(upper.values())
+
+    def mean_difference(count):
+        middle = count * ours // (ours + theirs)
+        weights = {middle: 1.0}
+        for up in range(middle, min(count, ours)):
+            ratio = (ours - up) * (count - up) / ((up + 1) * (theirs - count + up + 1))
+            weights[up + 1] = weights[up] * ratio
+        for down in range(middle, max(count - theirs, 0), -1):
+            ratio = down * (theirs - count + down) / ((ours - down + 1) * (count - down + 1))
+            weights[down - 1] = weights[down] * ratio
+
+        return fsum(
+            weight * abs(dealt / ours - (count - dealt) / theirs)
+            for dealt, weight in weights.items()
+        ) / fsum(weights.values())
+
+    return fsum(map(mean_difference, (lower + upper).values())) / 2
+
+
+def check_change(quarry, change):
+    units = change["lower"]["bed_ids"], change["upper"]["bed_ids"]
+    assert 0 <= change["dissimilarity"] <= 1
+    assert abs(change["dissimilarity"] - dissimilarity(quarry, *units)) <= Fraction(1, 20_000)
+    assert abs(change["by_chance"] - by_chance(quarry, *units)) <= 0.00005 + 1e-9
+    assert change["beyond_chance"] == max(change["dissimilarity"] - change["by_chance"], 0)
+
+
 def check_reports(quarry, runs, query):
     abundance = report(f"abundance?{query}")["units"]
     diversity = report(f"diversity?sample_size={SAMPLE_SIZE}&{query}")["units"]
@@ -175,11 +210,10 @@ def check_reports(quarry, runs, query):
     changes = report(f"turnover?sample_size={SAMPLE_SIZE}&{query}")["changes"]
     compared = sorted((each["lower"]["bed_ids"], each["upper"]["bed_ids"]) for each in changes)
     assert compared == [(low["bed_ids"], up["bed_ids"]) for low, up in zip(ranked, ranked[1:])]
-    shares = [change["dissimilarity"] for change in changes]
-    assert shares == sorted(shares, reverse=True) and all(0 <= share <= 1 for share in shares)
+    order = [(-change["beyond_chance"], change["lower"]["base_mm"]) for change in changes]
+    assert order == sorted(order)
     for change in changes:
-        exact = dissimilarity(quarry, change["lower"]["bed_ids"], change["upper"]["bed_ids"])
-        assert abs(change["dissimilarity"] - exact) <= Fraction(1, 20_000)
+        check_change(quarry, change)
 
 
 def check_server():
@@ -196,6 +230,13 @@ def check_server():
     merge = {"name": "Most", "bottom_bed_id": 1, "top_bed_id": BEDS - 1}
     call("POST", f"/schemes/{scheme}/merges", merge, token)
     check_reports(quarry, [beds[:-1], beds[-1:]], f"scheme_id={scheme}")
+
+    scheme = call("POST", "/schemes", {"name": "Two halves"}, token)["id"]
+    runs = [beds[: BEDS // 2], beds[BEDS // 2 :]]
+    for run in runs:
+        merge = {"name": "Half", "bottom_bed_id": run[0], "top_bed_id": run[-1]}
+        call("POST", f"/schemes/{scheme}/merges", merge, token)
+    check_reports(quarry, runs, f"scheme_id={scheme}")
 
     # Writes have to stay quick too, although the database checks its rules on each.
     started = time.monotonic()
