@@ -107,10 +107,13 @@ Proved, for every call that returns:
 - A unit is unranked exactly when it has too few identified specimens. Otherwise its rank is 1 more
   than the number of units with a higher score.
 - Turnover compares each unit that's large enough with the next such one up, once, and no others.
-  The sharpest change is first, and of equal ones the lowest.
+  The change that's furthest beyond chance is first, and of equal ones the lowest.
 - Dissimilarity is 0 for the same proportions, even if one unit's names are vaguer, and 1 for
   nothing in common. To four places, it's never below 0 or above the Bray-Curtis measure, and it
   equals that unless a specimen is named only to a group that has members in either unit.
+- `by_chance` is within 0.00005 of the exact hypergeometric mean, which weighs every way that each
+  name could be split between the piles, plus about 10⁻¹⁸ for each specimen and each taxon.
+- `beyond_chance` is `dissimilarity` less `by_chance`, or 0. It's never above `dissimilarity`.
 
 These proofs begin with the records that src/census hands over, and end with a report's rows. They
 don't rule out a panic, or cover the handlers' few lines that join the two.
@@ -127,7 +130,8 @@ Only tested:
   replies. Runs of random writes are compared with a plain model: which are accepted, the records
   that they leave, and abundance and diversity under each scheme.
 - All three reports on 200,000 specimens, against exact arithmetic. That script needs `psql`.
-- That the formula is the mean over all possible samples, by drawing every one from small beds.
+- That the two formulas are the means over all possible samples and deals, by trying every one on
+  small beds, and that the order of the records doesn't change turnover's figures.
 - That abundance lists the commonest taxa first, and none that weren't found.
 - That dissimilarity is what the best matching leaves over when some names are vague.
 - Which spellings of a name count as the same one.

@@ -48,7 +48,14 @@ spec fn is_near(value: Int, exact: Int, error: Int) -> Bool {
 
 // `rounded` is at most `error` below `ways / all`. Scaling both by `kept / places`, which is at
 // most 1, and rounding down again, adds at most 1 to that.
-proof fn error_grows_by_one(rounded: Int, error: Int, ways: Int, all: Int, kept: Int, places: Int) {
+pub proof fn error_grows_by_one(
+  rounded: Int,
+  error: Int,
+  ways: Int,
+  all: Int,
+  kept: Int,
+  places: Int,
+) {
   require rounded >= 0, error >= 0, ways >= 0, all >= 1, 0 <= kept <= places, places >= 1
   require rounded <= ways / all <= rounded + error
 

@@ -180,12 +180,12 @@ fn changes(units: [Unit], sample_size: SampleSize) -> TurnoverReport {
   spec boundaries = turnover.boundaries(units, sample_size)
   claim result.sample_size == sample_size and result.changes.size == boundaries.size
   claim every at, change in result.changes {
-    Boundary { lower, upper, dissimilarity, by_chance } = boundaries[at]
+    Boundary { lower, upper, dissimilarity, by_chance, beyond_chance } = boundaries[at]
     change.lower.is_of(units[lower])
       and change.upper.is_of(units[upper])
       and change.dissimilarity == dissimilarity
       and change.by_chance == by_chance
-      and change.beyond_chance.units == max(dissimilarity.units - by_chance.units, 0)
+      and change.beyond_chance == beyond_chance
       and change.skipped.size == upper - lower - 1
       and every gap, skipped in change.skipped { skipped.is_of(units[lower + 1 + gap]) }
   }
@@ -206,7 +206,7 @@ fn changes(units: [Unit], sample_size: SampleSize) -> TurnoverReport {
       skipped: units[boundary.lower + 1..boundary.upper].map(unit => heading(unit)),
       dissimilarity: boundary.dissimilarity,
       by_chance: boundary.by_chance,
-      beyond_chance: boundary.beyond_chance(),
+      beyond_chance: boundary.beyond_chance,
     }),
   }
 }

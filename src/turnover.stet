@@ -9,9 +9,13 @@ import ./section { Unit }
 pub type Share = Decimal(4)
 
 // `lower` and `upper` are positions among the units. Any between them were too small to compare.
-pub data Boundary { lower: Size, upper: Size, dissimilarity: Share, by_chance: Share }
-
-pub fn Boundary.beyond_chance(self) -> Share { max(@dissimilarity - @by_chance, 0.0) }
+pub data Boundary {
+  lower: Size,
+  upper: Size,
+  dissimilarity: Share,
+  by_chance: Share,
+  beyond_chance: Share,
+}
 
 // Both units are large enough to compare, and none between them is.
 spec fn are_neighbors(lower: Int, upper: Int, units: [Unit], sample_size: Int) -> Bool {
@@ -22,8 +26,8 @@ spec fn are_neighbors(lower: Int, upper: Int, units: [Unit], sample_size: Int) -
 }
 
 spec fn Boundary.comes_before(self, other: Boundary) -> Bool {
-  @beyond_chance() > other.beyond_chance()
-    or (@beyond_chance() == other.beyond_chance() and @upper <= other.lower)
+  @beyond_chance > other.beyond_chance
+    or (@beyond_chance == other.beyond_chance and @upper <= other.lower)
 }
 
 // Returns the change that's furthest beyond chance first, and of equal ones the lowest.
@@ -38,6 +42,10 @@ pub fn boundaries(units: [Unit], sample_size: SampleSize) -> List<Boundary> {
         units[boundary.lower].community,
         units[boundary.upper].community,
       )
+  }
+
+  claim every boundary in result {
+    boundary.beyond_chance.units == max(boundary.dissimilarity.units - boundary.by_chance.units, 0)
   }
 
   // No pair of neighbors is left out.
@@ -69,17 +77,26 @@ pub fn boundaries(units: [Unit], sample_size: SampleSize) -> List<Boundary> {
       every earlier in 0..later { found[earlier].upper <= found[later].lower }
     }
 
+    invariant every above in 0..upper {
+      every below in 0..above {
+        if are_neighbors(below, above, units, sample_size) {
+          any boundary in found { boundary.lower == below and boundary.upper == above }
+        }
+      }
+    }
+
     if unit.community.identified < sample_size { continue }
     if last_compared is some(lower) {
       change = dissimilarity(units[lower].community, unit.community)
       by_chance = chance.mean_dissimilarity(units[lower].community, unit.community)
-      found.push(Boundary { lower, upper, dissimilarity: change, by_chance })
+      beyond_chance = max(change - by_chance, 0.0)
+      found.push(Boundary { lower, upper, dissimilarity: change, by_chance, beyond_chance })
     }
 
     last_compared = upper
   }
 
-  found.sorted_by(boundary => -boundary.beyond_chance().units)
+  found.sorted_by(boundary => -boundary.beyond_chance.units)
 }
 
 // From here on, each community's counts are scaled by the other's size, so both are as large.
