@@ -57,7 +57,6 @@ fn unevenness_by_count(ours: Size, theirs: Size) -> List<Unevenness> {
   total = ours + theirs
   var found: List<Unevenness> = [0, whole]
   proof one_specimen(ours, theirs)
-  proof part_is_near(0, ours, theirs, 0, 1)
   proof part_is_near(whole, ours, theirs, 1, 1)
 
   // The fewest specimens of the name that would be more than each pile's fair share.
@@ -65,10 +64,12 @@ fn unevenness_by_count(ours: Size, theirs: Size) -> List<Unevenness> {
   for count in 1..total {
     invariant found.size == count + 1 and our_excess + their_excess == count + 1
     invariant is_least_excess(our_excess, ours, theirs, count)
+    invariant every done, unevenness in found { gives_part(unevenness, ours, theirs, done) }
+
+    // No step's ratio is over 1, so each adds at most 1 to the error.
     invariant found[count]
       <= exact_unevenness(edge(ours, theirs, count, our_excess), ours, theirs, count)
       <= found[count] + count
-    invariant every done, unevenness in found { gives_part(unevenness, ours, theirs, done) }
 
     var left = 0, excess = 0
     if (count + 1) * ours >= our_excess * total {

@@ -4,6 +4,7 @@ part of chance
 // The ways to choose `count` of the places, and then mark one of those.
 spec fn marked(places: Int, count: Int) -> Int { count * choose(places, count) }
 
+// Instead, choose the unmarked ones first, and then the marked one from the rest.
 proof fn mark_last(places: Int, count: Int) {
   require places >= 0, count >= 0
   decreases places
@@ -28,11 +29,9 @@ proof fn edges_differ_by_a_term(ours: Int, theirs: Int, count: Int, dealt: Int) 
   claim gap(ours, theirs, count, dealt)
     == if dealt * (ours + theirs) <= count * ours { rise } else { -rise }
 
+  // These give both edges the term's two binomials as a factor.
   mark_last(ours, dealt)
   mark_last(theirs, count - dealt)
-  prove rise
-    == choose(ours, dealt) * choose(theirs, count - dealt)
-      * ((count - dealt) * ours - dealt * theirs)
 }
 
 // `excess` is the fewest of `count` specimens that are more than our pile's fair share.
@@ -53,7 +52,6 @@ proof fn terms_cancel(ours: Int, theirs: Int, count: Int, excess: Int, end: Int)
   if end > 0 {
     terms_cancel(ours, theirs, count, excess, end - 1)
     edges_differ_by_a_term(ours, theirs, count, end - 1)
-    prove ((end - 1) * (ours + theirs) <= count * ours) == (end <= excess)
   }
 }
 
@@ -64,9 +62,7 @@ proof fn equal_fractions(top: Int, bottom: Int, other_top: Int, other_bottom: In
   claim top / bottom == other_top / other_bottom
 
   spec floor = top / bottom
-  prove floor * bottom <= top < (floor + 1) * bottom
   prove floor * other_bottom * bottom <= other_top * bottom < (floor + 1) * other_bottom * bottom
-  prove floor * other_bottom <= other_top < (floor + 1) * other_bottom
 }
 
 // The exact unevenness of `count` specimens, rounded down, given their highest edge.
@@ -82,7 +78,6 @@ proof fn one_specimen(ours: Int, theirs: Int) {
   spec total = ours + theirs
   mark_last(ours, 0)
   mark_last(theirs, 0)
-  mark_last(total, 0)
   prove edge(ours, theirs, 1, 1) == ours * theirs and marked(total, 1) == total
   equal_fractions(whole * total * (ours * theirs), ours * theirs * total, whole, 1)
 }
@@ -121,8 +116,6 @@ proof fn next_count(
   spec bottom = size * other_size * marked(total, count)
   spec next_top = whole * total * next_peak
   spec next_bottom = size * other_size * marked(total, count + 1)
-  prove next_top * excess == top * (size - excess)
-  prove next_bottom * count == bottom * (total - count)
   prove top * kept * next_bottom
     == (next_top * excess) * (next_bottom * count)
     == next_top * (bottom * places)
