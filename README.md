@@ -32,7 +32,7 @@ that it answers to. Once it's up:
 The two halves are one specimen, so the last reply is:
 
     {"sample_size":1,"units":[{"name":"Great Marrella","bed_ids":[1],"base_mm":0,"top_mm":40,
-    "identified":1,"observed_species":1,"expected_species":1.0000,"rank":1}]}
+    "identified":1,"unidentified":0,"observed_species":1,"expected_species":1.0000,"rank":1}]}
 
 If an upgrade stops at a migration with error 23505, two stored names read the same. Find them as
 below, in the table that the error names, and rename or delete one through the older build.
@@ -85,6 +85,9 @@ A misspelled parameter is ignored, so check `bed_ids` to see that a scheme was a
   - `beyond_chance` is the first less the second, or 0 if that's negative. Changes are listed by it,
     greatest first, and equal ones from the bottom up.
 
+Diversity and turnover give each unit's `identified` and `unidentified` fossils. Only the first are
+scored, so a species that awaits its specialist in one unit can look like a change.
+
 Turnover has limits. It's no test of significance. A small unit's figure is still less sure than a
 large one's. And a change can be hidden where one unit's names are much vaguer than the other's,
 since vague names lower `dissimilarity` but count as kinds of their own in `by_chance`.
@@ -102,6 +105,8 @@ Proved, for every call that returns:
   that, and for no other. A name adds a species just if no specimen is counted as one of its members.
 - Abundance has one row for each taxon and group that was counted, under its own name. Each count
   per cubic meter is against all of the unit's rock, and is right to the nearest hundredth.
+- Diversity and turnover give each unit's own identified and unidentified fossils, and abundance gives
+  their sum.
 - Expected species is within 0.00005 of the hypergeometric formula's exact value, plus about
   10⁻¹⁸ for each specimen at each rank. A sample of the whole unit gives the species that were seen.
 - A unit is unranked exactly when it has too few identified specimens. Otherwise its rank is 1 more
@@ -128,7 +133,7 @@ Checked at run time, on every write:
 Only tested:
 - Reading the records, including the SQL that counts a pair once and sums the rock, and writing the
   replies. Runs of random writes are compared with a plain model: which are accepted, the records
-  that they leave, and abundance and diversity under each scheme.
+  that they leave, and abundance, diversity and turnover's counts under each scheme.
 - All three reports on 200,000 specimens, against exact arithmetic. That script needs `psql`.
 - That the two formulas are the means over all possible samples and deals, by trying every one on
   small beds, and that the order of the records doesn't change turnover's figures.

@@ -181,7 +181,16 @@ fn read_quarry(client: TestClient) -> Quarry {
 
 data Abundance is Json { bed_ids: List<Int>, volume_cm3: Int, specimens: Int, taxa: List<Found> }
 data Found { taxon_id: Int, specimens: Int }
-data Diversity is Json { identified: Int, observed_species: Int, expected_species: Species? }
+
+data Diversity is Json {
+  identified: Int,
+  unidentified: Int,
+  observed_species: Int,
+  expected_species: Species?,
+}
+
+data Change is Json { lower: Counts, upper: Counts, skipped: List<Counts> }
+data Counts { bed_ids: List<Int>, identified: Int, unidentified: Int }
 
 fn read_units<T: Json + Owned>(client: TestClient, report: Str) -> List<T> {
   json.decode<List<T>>(client.get("/reports/{report}").json_at("units"))
@@ -204,8 +213,18 @@ fn check_reports(client: TestClient, quarry: Quarry, query: Str, merges: [Merge]
     identified = fossils.filter_map(name => name)
     expect diversity[at] == Diversity {
       identified: identified.size,
+      unidentified: fossils.size - identified.size,
       observed_species: quarry.species_in(identified),
       expected_species: quarry.species_in_a_pair(identified),
+    }
+  }
+
+  turnover = client.get("/reports/turnover?sample_size=2&{query}")
+  for change in json.decode<List<Change>>(turnover.json_at("changes")) {
+    for unit in change.skipped + [change.lower, change.upper] {
+      fossils = quarry.fossils_in(unit.bed_ids)
+      expect unit.unidentified == fossils.count(name => name is none)
+      expect unit.identified + unit.unidentified == fossils.size
     }
   }
 }

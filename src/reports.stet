@@ -108,6 +108,7 @@ data DiversityReport is Json { sample_size: Int, units: List<UnitDiversity> }
 data UnitDiversity {
   heading: Flat<Heading>,
   identified: Int,
+  unidentified: Int,
   observed_species: Int,
   expected_species: Species?,
   rank: Int?,
@@ -131,6 +132,7 @@ fn diversity(units: [Unit], sample_size: SampleSize) -> DiversityReport {
   claim every at, row in result.units {
     row.heading.value.is_of(units[at])
       and row.identified == units[at].community.identified
+      and row.unidentified == units[at].community.unidentified
       and row.observed_species == units[at].community.species()
       and row.expected_species == rarefaction.expected_species(units[at].community, sample_size)
       and row.rank == ranking.standings(units, sample_size)[at]?.rank
@@ -144,6 +146,7 @@ fn diversity(units: [Unit], sample_size: SampleSize) -> DiversityReport {
     units: List.filled_by(units.size, at => UnitDiversity {
       heading: Flat(heading(units[at])),
       identified: units[at].community.identified,
+      unidentified: units[at].community.unidentified,
       observed_species: units[at].community.species(),
       expected_species: standings[at]?.species,
       rank: standings[at]?.rank,
@@ -155,12 +158,28 @@ fn diversity(units: [Unit], sample_size: SampleSize) -> DiversityReport {
 data TurnoverReport is Json { sample_size: Int, changes: List<Change> }
 
 data Change {
-  lower: Heading,
-  upper: Heading,
-  skipped: List<Heading>,
+  lower: UnitCounts,
+  upper: UnitCounts,
+  skipped: List<UnitCounts>,
   dissimilarity: Share,
   by_chance: Share,
   beyond_chance: Share,
+}
+
+data UnitCounts { heading: Flat<Heading>, identified: Int, unidentified: Int }
+
+spec fn UnitCounts.is_of(self, unit: Unit) -> Bool {
+  @heading.value.is_of(unit)
+    and @identified == unit.community.identified
+    and @unidentified == unit.community.unidentified
+}
+
+fn counts(unit: Unit) -> UnitCounts {
+  UnitCounts {
+    heading: Flat(heading(unit)),
+    identified: unit.community.identified,
+    unidentified: unit.community.unidentified,
+  }
 }
 
 fn report_turnover(
@@ -201,9 +220,9 @@ fn changes(units: [Unit], sample_size: SampleSize) -> TurnoverReport {
   TurnoverReport {
     sample_size,
     changes: turnover.boundaries(units, sample_size).map(boundary => Change {
-      lower: heading(units[boundary.lower]),
-      upper: heading(units[boundary.upper]),
-      skipped: units[boundary.lower + 1..boundary.upper].map(unit => heading(unit)),
+      lower: counts(units[boundary.lower]),
+      upper: counts(units[boundary.upper]),
+      skipped: units[boundary.lower + 1..boundary.upper].map(unit => counts(unit)),
       dissimilarity: boundary.dissimilarity,
       by_chance: boundary.by_chance,
       beyond_chance: boundary.beyond_chance,

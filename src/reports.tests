@@ -301,6 +301,29 @@ test "a merge is pooled before it's dealt" {
   })
 }
 
+test "comparisons show how many fossils are waiting, and leave them out of the scores" {
+  with_server(() => {
+    ann = open_quarry()
+    _ = dig(ann, "A", 0, [marrella, marrella, none, none, none])
+    _ = dig(ann, "B", 10, [marrella, none, none, none, none, none])
+    _ = dig(ann, "C", 20, [ottoia, ottoia])
+    expect put_other_half(ann, 3, 4).status() == 200
+
+    ranked = ann.get("/reports/diversity?sample_size=2")
+    expect column(ranked, "units", "unidentified") == "2 5 0"
+    expect column(ranked, "units", "rank") == "1 null 1"
+
+    report = ann.get("/reports/turnover?sample_size=2")
+    expect figures(report) == ["A to C: 1.0000 0.3333 0.6667"]
+    expect report.json_at("changes.0.lower")
+      == `{"name":"A","bed_ids":[1],"base_mm":0,"top_mm":10,"identified":2,"unidentified":2}`
+    expect report.json_at("changes.0.skipped")
+      == `[{"name":"B","bed_ids":[2],"base_mm":10,"top_mm":20,"identified":1,"unidentified":5}]`
+    expect report.json_at("changes.0.upper")
+      == `{"name":"C","bed_ids":[3],"base_mm":20,"top_mm":30,"identified":2,"unidentified":0}`
+  })
+}
+
 test "a report never shows a slab's rock in one bed and its fossils in another" {
   with_server(() => {
     ann = open_quarry()

@@ -121,6 +121,7 @@ def check_unit(quarry, bed_ids, abundance, diversity):
     assert abs(abundance["per_m3"] - Fraction(specimens * 10**6, volume)) <= Fraction(1, 200)
 
     total = specimens - named.pop(None, 0)
+    assert (diversity["identified"], diversity["unidentified"]) == (total, specimens - total)
     members = Counter()
     for taxon, count in named.items():
         members.update(dict.fromkeys(quarry.ancestors[taxon], count))
