@@ -61,7 +61,9 @@ accounts, and each write takes a role. A `?` marks what may be left out.
 - Beds, slabs, specimens and taxa take `PATCH` and `DELETE` at `/…/:id`. Schemes and merges take
   `DELETE`, from their author.
 - `GET` lists each kind as `{"items": […], "next": …}`, and takes `limit` and `after`. Slabs can be
-  filtered by `bed_id`, and specimens by `slab_id`, `taxon_id` or `identified=false`.
+  filtered by `bed_id`, and specimens by `slab_id`, `taxon_id`, `identified` and `conflict`.
+- `GET /specimens?identified=false` lists the records that have no name. `conflict=true` lists both
+  halves of each fossil whose halves have different names, neither of which lies within the other.
 - `GET /specimens/:id` shows both halves of a fossil, and the taxon that it's `counted_as`.
 - A write that's sent again within a day, with the same `Idempotency-Key` header, is done only once.
   The exception is asking for a token, which replaces the last one each time.
@@ -133,7 +135,8 @@ Checked at run time, on every write:
 Only tested:
 - Reading the records, including the SQL that counts a pair once and sums the rock, and writing the
   replies. Runs of random writes are compared with a plain model: which are accepted, the records
-  that they leave, and abundance, diversity and turnover's counts under each scheme.
+  that they leave, which halves conflict, and abundance, diversity and turnover's counts under each
+  scheme.
 - All three reports on 200,000 specimens, against exact arithmetic. That script needs `psql`.
 - That the two formulas are the means over all possible samples and deals, by trying every one on
   small beds, and that the order of the records doesn't change turnover's figures.

@@ -157,9 +157,9 @@ fn write_something(write: Write, edit rng: Rng, edit quarry: Quarry) -> Reply? {
   }
 }
 
-fn read_list<T: Json + Owned>(client: TestClient, path: Str) -> Map<Int, T> {
+fn read_list<T: Json + Owned>(client: TestClient, path: Str, query: Str = "") -> Map<Int, T> {
   var records = Map<Int, T>()
-  page = json.parse(client.get("{path}?limit=500").body)
+  page = json.parse(client.get("{path}?limit=500&{query}").body)
   for item in page.at("items").items() { records[item.at("id").int()] = item.decode<T>() }
   records
 }
@@ -231,6 +231,13 @@ fn check_reports(client: TestClient, quarry: Quarry, query: Str, merges: [Merge]
 
 fn check_reads(client: TestClient, quarry: Quarry) {
   expect read_quarry(client) == quarry
+  for wanted in [true, false] {
+    expect read_list<Specimen>(client, "/specimens", "conflict={wanted}").keys()
+      == quarry.specimens.keys()
+        .filter(id => quarry.is_in_conflict(quarry.specimens[id]) == wanted)
+        .sorted()
+  }
+
   check_reports(client, quarry, "", [])
   for id, scheme in quarry.schemes {
     check_reports(client, quarry, "scheme_id={id}", scheme.merges.values())

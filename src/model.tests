@@ -125,6 +125,13 @@ pub fn Quarry.counted_as(self, one: Int?, other: Int?) -> Int? {
   group
 }
 
+pub fn Quarry.is_in_conflict(self, half: Specimen) -> Bool {
+  other_id = half.other_half_id else return false
+  one = half.taxon_id else return false
+  other = @specimens[other_id].taxon_id else return false
+  not @is_within(one, other) and not @is_within(other, one)
+}
+
 // A taxon is within itself, and everything is within none.
 pub fn Quarry.is_within(self, taxon: Int?, group: Int?) -> Bool {
   taxon == group or (taxon is some(id) and @is_within(@taxa[id].parent_id, group))

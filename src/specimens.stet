@@ -38,14 +38,38 @@ data Specimen is Row {
 
 Specimen is Json { writes_null = true }
 
-data Filter is http.Query { slab_id: Int? = none, taxon_id: Int? = none, identified: Bool? = none }
+data Filter is http.Query {
+  slab_id: Int? = none,
+  taxon_id: Int? = none,
+  identified: Bool? = none,
+  conflict: Bool? = none,
+}
 
 fn list_specimens(_: SignedIn<Text>, filter: Filter, paging: Paging) -> Page<Specimen> {
   var rows = access.specimens()
   if filter.slab_id is some(slab_id) { rows = rows.where("slab_id = {slab_id}") }
   if filter.taxon_id is some(taxon_id) { rows = rows.where("taxon_id = {taxon_id}") }
   if filter.identified is some(wanted) { rows = rows.where("(taxon_id is not null) = {wanted}") }
+  if filter.conflict is some(wanted) { rows = rows.where(conflict_is(wanted)) }
   db.page<Specimen>(rows, "id", paging.page())
+}
+
+// Halves conflict if both are identified, and climbing from either's taxon never reaches the
+// other's. A subquery finds each parent, since for a join Postgres may read every taxon each time.
+fn conflict_is(wanted: Bool) -> sql.Where<Specimens> {
+  """
+    {wanted} = (other_half_id is not null and exists (
+      select 1 from {access.specimens()} other
+      where other.id = specimen.other_half_id and other.taxon_id <> specimen.taxon_id
+        and not exists (
+          with recursive climb (goal, reached) as (
+            values (specimen.taxon_id, other.taxon_id), (other.taxon_id, specimen.taxon_id)
+            union all
+            select climb.goal,
+              (select taxon.parent_id from {access.taxa()} where taxon.id = climb.reached)
+            from climb where climb.reached is not null)
+          select 1 from climb where climb.reached = climb.goal)))
+    """
 }
 
 fn find(edit tx: Tx, id: Int) -> Specimen? { tx.find<Specimen>(access.specimens(), id) }

@@ -121,6 +121,43 @@ test "a fossil counts as what its halves agree on, and each keeps its own name" 
   })
 }
 
+fn listed_ids(client: TestClient, query: Str) -> List<Int> {
+  page = client.get("/specimens?{query}")
+  List.filled_by(page.int_at("items.size"), at => page.int_at("items.{at}.id"))
+}
+
+test "halves that disagree are listed, by the taxa as they stand now" {
+  with_server(() => {
+    ann = add_member("ann")
+    log_specimens(ann, 9)
+    arthropoda = created(post_taxon(ann, "Arthropoda", :phylum))
+    marrella = created(post_taxon(ann, "Marrella", :species, arthropoda))
+    canadaspis = created(post_taxon(ann, "Canadaspis", :species, arthropoda))
+    ottoia = created(post_taxon(ann, "Ottoia", :species))
+    for half in [1, 3, 5, 7] {
+      expect put_other_half(ann, half, half + 1).status() == 200
+      expect put_identification(ann, half, marrella).status() == 200
+    }
+
+    for (half, taxon) in [(2, canadaspis), (4, ottoia), (6, arthropoda), (9, ottoia)] {
+      expect put_identification(ann, half, taxon).status() == 200
+    }
+
+    expect listed_ids(ann, "conflict=true") == [1, 2, 3, 4]
+    expect listed_ids(ann, "conflict=false") == [5, 6, 7, 8, 9]
+    expect listed_ids(ann, "conflict=true&taxon_id={marrella}") == [1, 3]
+    expect listed_ids(ann, "conflict=false&identified=true&slab_id=1") == [5, 6, 7, 9]
+    expect listed_ids(ann, "identified=false") == [8]
+
+    next = ann.get("/specimens?conflict=true&limit=3").text_at("next")
+    expect listed_ids(ann, "conflict=true&limit=3&after={next}") == [4]
+
+    phylum = created(post_taxon(ann, "Lobopodia", :phylum))
+    expect ann.patch("/taxa/{marrella}", "\{\"parent_id\":{phylum}}").status() == 200
+    expect listed_ids(ann, "conflict=true") == [1, 2, 3, 4, 5, 6]
+  })
+}
+
 test "a collector's corrections leave an identification as it was" {
   with_server(() => {
     (ann, sam) = (add_member("ann", [:collector]), add_member("sam", [:specialist]))

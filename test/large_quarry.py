@@ -217,9 +217,22 @@ def check_reports(quarry, runs, query):
         check_change(quarry, change)
 
 
+def check_conflicts(quarry, token):
+    """Every pair agrees so far, so the search has to pass them all to find the last."""
+    last, *_, other = next(row for row in reversed(quarry.specimens) if row[-1])
+    for half, phylum in [(other, 1), (last, 2)]:
+        call("PUT", f"/specimens/{half}/identification", {"taxon_id": phylum}, token)
+
+    started = time.monotonic()
+    found = call("GET", "/specimens?conflict=true")["items"]
+    print(f"one conflict: {time.monotonic() - started:.2f} s")
+    assert [half["id"] for half in found] == [other, last]
+
+
 def check_server():
     wait_until_up()
-    account = call("POST", "/accounts", {"name": "Ann", "roles": ["collector", "researcher"]})
+    roles = ["collector", "specialist", "researcher"]
+    account = call("POST", "/accounts", {"name": "Ann", "roles": roles})
     token = call("POST", f"/accounts/{account['id']}/token")["token"]
     quarry = Quarry(random.Random(505))
     quarry.load()
@@ -238,6 +251,7 @@ def check_server():
         merge = {"name": "Half", "bottom_bed_id": run[0], "top_bed_id": run[-1]}
         call("POST", f"/schemes/{scheme}/merges", merge, token)
     check_reports(quarry, runs, f"scheme_id={scheme}")
+    check_conflicts(quarry, token)
 
     # Writes have to stay quick too, although the database checks its rules on each.
     started = time.monotonic()
