@@ -4,7 +4,7 @@ import random { Rng }
 import sim
 import sql
 import server/db { Schema }
-import server/scenarios { TestClient }
+import server/scenarios { Reply, TestClient, anonymous }
 import server/test_db
 import ./database
 import ./main
@@ -139,5 +139,30 @@ test "a name that was stored before names had keys is kept, and counts as taken"
     sam = add_member("sam", [:specialist])
     expect sam.patch("/taxa/1", `{"rank":"species"}`).text_at("name") == "Ottoia\u{a0}prolifica"
     expect post_taxon(sam, "Ottoia prolifica", :species).text_at("code") == "name_taken"
+  })
+}
+
+// ## Parameters
+fn refused_field(reply: Reply) -> Text {
+  expect reply.status() == 400
+  reply.text_at("field")
+}
+
+test "a mistyped parameter is refused by its name" with scenarios {
+  with_server(() => {
+    ann = add_member("ann", [])
+    for (path, field) in [
+      ("/reports/diversity?sample_size=4&scheme=1", "scheme"),
+      ("/reports/turnover?sample_size=4&scheme_id=", "scheme_id"),
+      ("/reports/turnover?sample=4", "sample"),
+      ("/reports/abundance?sample_size=4", "sample_size"),
+      ("/specimens?slab=1", "slab"),
+      ("/specimens?conflict=maybe", "conflict"),
+    ] {
+      expect refused_field(ann.get(path)) == field
+      expect anonymous().get(path).status() == 401
+    }
+
+    expect anonymous().get("/healthz?x=1").status() == 200
   })
 }
