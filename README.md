@@ -3,7 +3,7 @@
 An HTTP service on Postgres for a quarry team. Collectors log beds, slabs and specimens, and
 specialists identify them. It reports abundance per volume, ranks beds by the species expected in
 samples of one size, and shows where the community changes most sharply. Researchers can merge thin
-beds for any report. SPEC.md is the brief, and NOTES.md has the rules and the open questions.
+beds for any report. SPEC.md is the brief, and NOTES.md has the rules.
 
 ## Running it
 Build it with `stet build`, which writes tmp/main. It needs Postgres 14 or later, and makes its own
@@ -64,13 +64,14 @@ accounts, and each write takes a role. A `?` marks what may be left out.
   filtered by `bed_id`, and specimens by `slab_id`, `taxon_id`, `identified` and `conflict`.
 - `GET /specimens?identified=false` lists the records that have no name. `conflict=true` lists both
   halves of each fossil whose halves have different names, neither of which lies within the other.
+- A list or a report refuses a parameter that it doesn't take, or one with an empty value, with 400
+  and its name in `field`. So for a first page, leave `after` out.
 - `GET /specimens/:id` shows both halves of a fossil, and the taxon that it's `counted_as`.
 - A write that's sent again within a day, with the same `Idempotency-Key` header, is done only once.
   The exception is asking for a token, which replaces the last one each time.
 
 ## Reports
 A *unit* is a bed, or a merge if you add `scheme_id` to the query. Units are listed from the bottom up.
-A misspelled parameter is ignored, so check `bed_ids` to see that a scheme was applied.
 
 - **`GET /reports/abundance`** gives each unit's specimens and `per_m3`, in all and for each taxon.
   A group's figure includes its members. `per_m3` is null if no rock has been split.
@@ -143,9 +144,10 @@ Only tested:
 - That abundance lists the commonest taxa first, and none that weren't found.
 - That dissimilarity is what the best matching leaves over when some names are vague.
 - Which spellings of a name count as the same one.
+- That every report and list takes just its own parameters.
 - That each route asks for the right role, and that a member can't learn another's roles.
 - Tokens, retries, requests that race, and that random requests get no 500.
 
-The sums are in src/taxonomy, community, section, rarefaction, ranking and turnover, which use no
-database. src/census reads their input, src/database has the tables, and src/access says who may
-write to each.
+The sums are in src/taxonomy, community, section, rarefaction, ranking, chance and turnover, which
+use no database. src/census reads their input, src/database has the tables, and src/access says who
+may write to each.

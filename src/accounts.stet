@@ -9,7 +9,7 @@ import server/row
 import server/row_ids { Id }
 import server/verbs { Verbs }
 import ./access { Accounts, Role }
-import ./fields { Name, Paging }
+import ./fields { Name, Only, Paging }
 
 pub fn add_routes(edit router: http.Router<Text>) {
   router.read("GET /accounts", list_accounts)
@@ -23,7 +23,7 @@ pub fn add_routes(edit router: http.Router<Text>) {
 
 data Account is Json, Row { id: Id<Accounts>, name: Text, roles: List<Role> }
 
-fn list_accounts(staff: Staff<Text>, paging: Paging) -> Page<Account> {
+fn list_accounts(staff: Staff<Text>, _: Only<Paging>, paging: Paging) -> Page<Account> {
   db.page<Account>(access.accounts_for_staff(staff).read_only(), "id", paging.page())
 }
 

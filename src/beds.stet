@@ -8,7 +8,7 @@ import server/row
 import server/row_ids { Id }
 import server/verbs { Verbs }
 import ./access { Beds, Collector }
-import ./fields { Name, Paging }
+import ./fields { Name, Only, Paging }
 
 pub fn add_routes(edit router: http.Router<Text>) {
   router.read("GET /beds", list_beds)
@@ -33,7 +33,7 @@ pub fn named_in_field(edit tx: Tx, field: Str, id: Int) -> Bed {
 }
 
 // From the bottom of the section up.
-fn list_beds(_: SignedIn<Text>, paging: Paging) -> Page<Bed> {
+fn list_beds(_: SignedIn<Text>, _: Only<Paging>, paging: Paging) -> Page<Bed> {
   db.page<Bed>(access.beds(), "base_mm, id", paging.page())
 }
 

@@ -1,9 +1,39 @@
 // Types for what people send, which several kinds of record share.
+import error
+import format
 import unicode
+import url
+import server/http
 import server/owned
 
 // Reads a list's `after` and `limit` from the query string.
 pub type Paging = owned.Wanted<500>
+
+// Refuses a query unless each parameter is a field of A or B, and has a value. The library would
+// skip the others, so a mistyped one would quietly get the answer to another question. Put it ahead
+// of A and B in a handler, so that the refusal names the typo, and not the field that it left out.
+pub data Only<A, B = NoParameters> {}
+pub data NoParameters is http.Query {}
+
+pub Only<A: http.Query, B: http.Query> is http.Input {
+  source = :request
+  fn read(request: http.Request, _name: Str) -> Only<A, B> {
+    (_, query) = request.target().cut('?')
+    for url.Param { name, value } in url.parse_query(query else "") {
+      if not fields_of<A>.has(name) and not fields_of<B>.has(name) {
+        fail error.with_field(error.bad_request("it isn't a parameter of this route"), name)
+      }
+
+      if value.is_empty() {
+        fail error.with_field(error.bad_request("it needs a value"), name)
+      }
+    }
+
+    Only {}
+  }
+}
+
+const fields_of<T: http.Query>: List<Str> = format.names_of<T, http.InQuery>()
 
 // It's kept as it was typed. Where it has to be unique, the database compares it by `name_key`.
 pub type Name = Text where is_name(it), "must be 1 to 100 characters, with no stray spaces"

@@ -7,6 +7,7 @@ import server/http { SignedIn }
 import server/verbs { Verbs }
 import ./census { Census }
 import ./community { specimens_in }
+import ./fields { Only }
 import ./ranking
 import ./rarefaction { SampleSize, Species }
 import ./section { Density, Unit, per_cubic_meter }
@@ -56,6 +57,7 @@ fn report_abundance(
   _: SignedIn<Text>,
   edit tx: Tx,
   request: http.Request,
+  _: Only<View>,
   view: View,
 ) -> AbundanceReport {
   census = Census.read(edit tx, view.scheme_id)
@@ -120,6 +122,7 @@ fn report_diversity(
   _: SignedIn<Text>,
   edit tx: Tx,
   request: http.Request,
+  _: Only<View, Comparison>,
   view: View,
   wanted: Comparison,
 ) -> DiversityReport {
@@ -186,6 +189,7 @@ fn report_turnover(
   _: SignedIn<Text>,
   edit tx: Tx,
   request: http.Request,
+  _: Only<View, Comparison>,
   view: View,
   wanted: Comparison,
 ) -> TurnoverReport {

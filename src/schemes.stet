@@ -10,7 +10,7 @@ import server/row_ids { Id }
 import server/verbs { Verbs }
 import ./access { Merges, Researcher, Schemes }
 import ./beds
-import ./fields { Name, Paging }
+import ./fields { Name, Only, Paging }
 import ./section { Merge }
 
 pub fn add_routes(edit router: http.Router<Text>) {
@@ -33,7 +33,7 @@ fn check_is_author(researcher: Researcher, edit tx: Tx, id: Int) {
   }
 }
 
-fn list_schemes(_: SignedIn<Text>, paging: Paging) -> Page<Scheme> {
+fn list_schemes(_: SignedIn<Text>, _: Only<Paging>, paging: Paging) -> Page<Scheme> {
   db.page<Scheme>(access.schemes(), "id", paging.page())
 }
 
@@ -66,7 +66,13 @@ pub fn merges_of(edit tx: Tx, scheme_id: Int) -> List<Merge> {
   })
 }
 
-fn list_merges(_: SignedIn<Text>, edit tx: Tx, id: Int, paging: Paging) -> Page<SavedMerge> {
+fn list_merges(
+  _: SignedIn<Text>,
+  edit tx: Tx,
+  id: Int,
+  _: Only<Paging>,
+  paging: Paging,
+) -> Page<SavedMerge> {
   _ = error.found(find(edit tx, id))
   tx.page<SavedMerge>(access.merges().where("scheme_id = {id}"), "id", paging.page())
 }

@@ -10,7 +10,7 @@ import server/row_ids { Id }
 import server/verbs { Verbs }
 import ./access { Collector, Slabs }
 import ./beds
-import ./fields { Name, Paging }
+import ./fields { Name, Only, Paging }
 
 pub fn add_routes(edit router: http.Router<Text>) {
   router.read("GET /slabs", list_slabs)
@@ -31,7 +31,12 @@ pub fn check_field(edit tx: Tx, field: Str, id: Int) {
   _ = error.check_field(field, tx.find<Slab>(access.slabs(), id), "isn't a slab's id")
 }
 
-fn list_slabs(_: SignedIn<Text>, filter: Filter, paging: Paging) -> Page<Slab> {
+fn list_slabs(
+  _: SignedIn<Text>,
+  _: Only<Filter, Paging>,
+  filter: Filter,
+  paging: Paging,
+) -> Page<Slab> {
   var rows = access.slabs()
   if filter.bed_id is some(bed_id) { rows = rows.where("bed_id = {bed_id}") }
   db.page<Slab>(rows, "id", paging.page())

@@ -9,7 +9,7 @@ import server/row
 import server/row_ids { Id }
 import server/verbs { Verbs }
 import ./access { Collector, Specialist, Specimens }
-import ./fields { Name, Paging }
+import ./fields { Name, Only, Paging }
 import ./slabs
 import ./taxa
 
@@ -45,7 +45,12 @@ data Filter is http.Query {
   conflict: Bool? = none,
 }
 
-fn list_specimens(_: SignedIn<Text>, filter: Filter, paging: Paging) -> Page<Specimen> {
+fn list_specimens(
+  _: SignedIn<Text>,
+  _: Only<Filter, Paging>,
+  filter: Filter,
+  paging: Paging,
+) -> Page<Specimen> {
   var rows = access.specimens()
   if filter.slab_id is some(slab_id) { rows = rows.where("slab_id = {slab_id}") }
   if filter.taxon_id is some(taxon_id) { rows = rows.where("taxon_id = {taxon_id}") }

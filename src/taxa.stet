@@ -8,7 +8,7 @@ import server/row
 import server/row_ids { Id }
 import server/verbs { Verbs }
 import ./access { Specialist, Taxa }
-import ./fields { Name, Paging }
+import ./fields { Name, Only, Paging }
 import ./taxonomy { Taxonomy }
 
 pub fn add_routes(edit router: http.Router<Text>) {
@@ -39,7 +39,7 @@ pub fn taxonomy_of(taxa: [Taxon]) -> Taxonomy {
   Taxonomy(Map.of(taxa, taxon => (taxon.id.value, taxon.parent_id)))
 }
 
-fn list_taxa(_: SignedIn<Text>, paging: Paging) -> Page<Taxon> {
+fn list_taxa(_: SignedIn<Text>, _: Only<Paging>, paging: Paging) -> Page<Taxon> {
   db.page<Taxon>(access.taxa(), "id", paging.page())
 }
 
