@@ -95,7 +95,9 @@ Turnover has limits. It's no test of significance. A small unit's figure is stil
 large one's. And a change can be hidden where one unit's names are much vaguer than the other's,
 since vague names lower `dissimilarity` but count as kinds of their own in `by_chance`.
 
-With 2 million specimens in 1,000 beds, each report took 2 to 4 seconds, and the server 125 MB.
+With 2 million specimens, in 1,000 beds or in two merges, a report usually took 2 to 4 seconds, and
+the server about 140 MB. A search of them all for conflicts took 2 seconds, or 7 when every fossil
+had two halves with different names.
 
 ## What's proved, and what's tested
 Proved, for every call that returns:

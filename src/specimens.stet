@@ -59,21 +59,25 @@ fn list_specimens(
   db.page<Specimen>(rows, "id", paging.page())
 }
 
-// Halves conflict if both are identified, and climbing from either's taxon never reaches the
-// other's. A subquery finds each parent, since for a join Postgres may read every taxon each time.
+// Halves conflict if they have different taxa, and neither lies within the other. The JSON object
+// serves as a set that Postgres builds just once, with a key for each taxon in use and each group
+// that holds it. Climbing the tree for each pair of halves is too slow for millions of them.
 fn conflict_is(wanted: Bool) -> sql.Where<Specimens> {
   """
     {wanted} = (other_half_id is not null and exists (
       select 1 from {access.specimens()} other
       where other.id = specimen.other_half_id and other.taxon_id <> specimen.taxon_id
-        and not exists (
-          with recursive climb (goal, reached) as (
-            values (specimen.taxon_id, other.taxon_id), (other.taxon_id, specimen.taxon_id)
+        and not (
+          with recursive held (taxon_id, group_id) as (
+            select taxon.id, taxon.parent_id from {access.taxa()}
+            where taxon.id in (select named.taxon_id from {access.specimens()} named)
             union all
-            select climb.goal,
-              (select taxon.parent_id from {access.taxa()} where taxon.id = climb.reached)
-            from climb where climb.reached is not null)
-          select 1 from climb where climb.reached = climb.goal)))
+            select held.taxon_id, taxon.parent_id
+            from held join {access.taxa()} on taxon.id = held.group_id)
+          select jsonb_object_agg(concat(held.taxon_id, ' in ', held.group_id), true) from held
+        ) ?| array[
+          concat(specimen.taxon_id, ' in ', other.taxon_id),
+          concat(other.taxon_id, ' in ', specimen.taxon_id)]))
     """
 }
 
