@@ -140,7 +140,8 @@ Only tested:
   replies. Runs of random writes are compared with a plain model: which are accepted, the records
   that they leave, which halves conflict, and abundance, diversity and turnover's counts under each
   scheme.
-- All three reports on 200,000 specimens, against exact arithmetic. That script needs `psql`.
+- All three reports on 200,000 specimens, against exact arithmetic, or for `by_chance` a sum in
+  floats. That script needs `psql`.
 - That the two formulas are the means over all possible samples and deals, by trying every one on
   small beds, and that the order of the records doesn't change turnover's figures.
 - That abundance lists the commonest taxa first, and none that weren't found.
