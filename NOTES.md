@@ -1,7 +1,9 @@
 # Notes
 
 ## Open questions about the spec
-None.
+- Which row is bad when one names an other half that a later row puts in another bed? They're taken
+  as two rows that disagree, so it's the later one: at `other_half` if it names the pair too, and
+  otherwise at `bed`.
 
 ## Rules that must always hold
 1. The two halves of a fossil count as one specimen, and no half belongs to two fossils.
@@ -21,6 +23,12 @@ None.
     show no change, even if one's names are vaguer.
 11. In every report, a unit's identified and unidentified specimens add up to its specimens in the
     abundance report, with two halves counted once.
+12. A sheet is taken whole or not at all, even when other writes race with it.
+13. Sending the same sheet twice running changes nothing the second time, so no rock or fossil is
+    counted twice.
+14. A sheet leaves only records that its sender could have made one request at a time.
+15. A field sheet adds, and never corrects. A sheet of identifications changes an existing taxon only
+    with `replace=true`.
 
 ## Other rules
 - Names and labels have 1 to 100 characters, with no space at either end and no two plain spaces in
@@ -55,7 +63,14 @@ None.
 - Dissimilarity is the share of specimens that have no match in the other unit, once both are scaled
   to the same size. A specimen that's named only to a group can match any member of that group.
 - `by_chance` is rounded to the nearest, but within 10⁻⁹ of halfway it may go either way.
-- A report or a list refuses a parameter that it doesn't take, or one with an empty value. Other
-  routes ignore their query.
+- A report, a list or a sheet's route refuses a parameter that it doesn't take, or one with an empty
+  value. Other routes ignore their query.
 - Ranks go by the expected species as reported, to four places, so beds that show the same score
   share a rank.
+- A sheet's header is in lower case, and commas separate its cells. A row with more or fewer cells
+  than the header is a problem with no `column`. A volume is written in digits alone.
+- Only the spelling that a new record would keep has to be a valid label. So a cell with two spaces
+  in a row can refer to a record, but can't make one.
+- A row is compared with what's logged, or else with the first row that gave that fact. So of rows
+  that give a slab 100, 200 and 100 cm³, only the second is bad. A bad row's other cells still count:
+  later rows have to agree with them, and any row may name its specimen as an other half.
