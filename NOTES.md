@@ -37,6 +37,7 @@
 - Two names read the same if they differ only in case, in invisible characters, in the kind of space,
   hyphen or apostrophe, or in how a character is written, as with "ﬁ" and "fi", or "²" and "2".
   Accents count, and so do letters of another alphabet that happen to look alike.
+- A `label` in a query, or a sheet's cell, refers to nothing if it has over 1,000 characters.
 - Beds may touch or leave gaps, but can't overlap. Heights are within 10 km of the datum, and a
   slab is from 1 cm³ to 1,000 m³.
 - Any collector may correct any field record, and any specialist any identification. Only the latest

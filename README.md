@@ -62,6 +62,7 @@ accounts, and each write takes a role. A `?` marks what may be left out.
   `DELETE`, from their author.
 - `GET` lists each kind as `{"items": […], "next": …}`, and takes `limit` and `after`. Slabs can be
   filtered by `bed_id`, and specimens by `slab_id`, `taxon_id`, `identified` and `conflict`.
+- Both also take `label`, which lists the record whose label reads the same, if there is one.
 - `GET /specimens?identified=false` lists the records that have no name. `conflict=true` lists both
   halves of each fossil whose halves have different names, neither of which lies within the other.
 - A list or a report refuses a parameter that it doesn't take, or one with an empty value, with 400

@@ -82,6 +82,12 @@ pub Researcher is verbs.Caller<Text> {
   }
 }
 
+// ## Functions
+// The only one of the database's own functions that a statement may call. It reads no table.
+pub const callable = tables.views_and_functions(["name_key"])
+
+pub fn allow_callable() { tables.any_views_and_functions() }
+
 // ## Accounts
 pub type Accounts {}
 

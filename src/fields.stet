@@ -1,6 +1,7 @@
 // Types for what people send, which several kinds of record share.
 import error
 import format
+import sql
 import unicode
 import url
 import server/http
@@ -47,3 +48,11 @@ pub fn is_name(text: Str) -> Bool {
 
 expect is_name("Marrella splendens") and is_name("Lit à Marrella")
 expect not is_name(each("", " Ottoia", "Ottoia ", "Ottoia  prolifica", "Ott\noia", "x".repeat(101)))
+
+// Text that isn't a Name may still read the same as one. But Postgres refuses a NUL, and would
+// spend hours on the key of a million accents, so such text refers to nothing.
+pub fn can_be_looked_up(text: Str) -> Bool { not text.has('\0') and text.char_count() <= 1000 }
+
+pub fn label_is<T: sql.Named>(label: Str) -> sql.Where<T> {
+  if can_be_looked_up(label) { "name_key(label) = name_key({label})" } else { "false" }
+}

@@ -144,6 +144,31 @@ test "a name that was stored before names had keys is kept, and counts as taken"
   })
 }
 
+// ## Finding a label
+fn labels_at(client: TestClient, path: Str) -> List<Text> {
+  page = client.get(path)
+  List.filled_by(page.int_at("items.size"), at => page.text_at("items.{at}.label"))
+}
+
+test "a label finds just the record that reads the same" (seed: sim.Seed) with scenarios {
+  with_server(() => {
+    ann = member_with_a_slab()
+    var rng = random.new(seed)
+    for (kind, filter) in [(Named.slab, "bed_id"), (Named.specimen, "slab_id")] {
+      label = "Éloi's field Ö-12"
+      for name in ["{label}3", label] { _ = created(ann.post(kind.path, kind.body(name, 0))) }
+
+      path = "{kind.path}?label={respelled(label, edit rng).percent_encode()}"
+      expect labels_at(ann, path) == [label]
+      expect labels_at(ann, "{path}&{filter}=1") == [label]
+      expect labels_at(ann, "{path}&{filter}=2").is_empty()
+      for other in ["Éloi", "Eloi's field O-12", "%", " ", "\u{0}", "x".repeat(101)] {
+        expect labels_at(ann, "{kind.path}?label={other.percent_encode()}").is_empty()
+      }
+    }
+  })
+}
+
 // ## Parameters
 fn refused_field(reply: Reply) -> Text {
   expect reply.status() == 400
@@ -174,8 +199,8 @@ fn parameters_of(route: Str) -> List<Text> {
   match route {
     "/reports/abundance" => ["scheme_id"]
     "/reports/diversity" | "/reports/turnover" => ["scheme_id", "sample_size"]
-    "/slabs" => ["after", "limit", "bed_id"]
-    "/specimens" => ["after", "limit", "slab_id", "taxon_id", "identified", "conflict"]
+    "/slabs" => ["after", "limit", "bed_id", "label"]
+    "/specimens" => ["after", "limit", "slab_id", "taxon_id", "identified", "conflict", "label"]
     else => ["after", "limit"]
   }
 }
@@ -183,7 +208,7 @@ fn parameters_of(route: Str) -> List<Text> {
 // Each parameter that any route takes, and some that none does.
 const parameters: List<Text> = [
   "scheme_id=1", "sample_size=1", "after=1", "limit=1", "bed_id=1", "slab_id=1", "taxon_id=1",
-  "identified=true", "conflict=true", "id=1", "paging=1", "Limit=1", "scheme_ids=1",
+  "identified=true", "conflict=true", "label=1", "id=1", "paging=1", "Limit=1", "scheme_ids=1",
 ]
 
 test "every report and list takes just its own parameters, and none empty" with scenarios {

@@ -24,7 +24,7 @@ type Volume = Int where 1 <= it <= 1_000_000_000
 
 data SlabFields is Json, Row { label: Name, bed_id: Int, volume_cm3: Volume }
 data Slab is Json, Row { id: Id<Slabs>, label: Text, bed_id: Int, volume_cm3: Int, logged_by: Int }
-data Filter is http.Query { bed_id: Int? = none }
+data Filter is http.Query { bed_id: Int? = none, label: Text? = none }
 
 // Refuses a request's field if it names a slab that doesn't exist.
 pub fn check_field(edit tx: Tx, field: Str, id: Int) {
@@ -39,6 +39,7 @@ fn list_slabs(
 ) -> Page<Slab> {
   var rows = access.slabs()
   if filter.bed_id is some(bed_id) { rows = rows.where("bed_id = {bed_id}") }
+  if filter.label is some(label) { rows = rows.where(fields.label_is<Slabs>(label)) }
   db.page<Slab>(rows, "id", paging.page())
 }
 

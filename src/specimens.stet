@@ -43,6 +43,7 @@ data Filter is http.Query {
   taxon_id: Int? = none,
   identified: Bool? = none,
   conflict: Bool? = none,
+  label: Text? = none,
 }
 
 fn list_specimens(
@@ -56,6 +57,7 @@ fn list_specimens(
   if filter.taxon_id is some(taxon_id) { rows = rows.where("taxon_id = {taxon_id}") }
   if filter.identified is some(wanted) { rows = rows.where("(taxon_id is not null) = {wanted}") }
   if filter.conflict is some(wanted) { rows = rows.where(conflict_is(wanted)) }
+  if filter.label is some(label) { rows = rows.where(fields.label_is<Specimens>(label)) }
   db.page<Specimen>(rows, "id", paging.page())
 }
 
