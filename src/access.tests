@@ -48,6 +48,10 @@ fn set_up_team(name: Str) -> Customer {
   mistake = created(post_bed(lead, "{name} mistake", base_mm + 30, base_mm + 40))
   expect lead.delete("/beds/{mistake}").status() == 204
 
+  rows = "{name} 0,{name} sheet,500,{name} e,{name} f\n{name} 0,{name} slab,500,{name} f,"
+  field_sheet = "bed,slab,volume_cm3,specimen,other_half\n{rows}"
+  expect lead.post("/sheets/field", field_sheet, :text).status() == 200
+
   scheme = new_scheme(lead, "{name} scheme")
   _ = created(post_merge(lead, scheme, stack[0], stack[1]))
 

@@ -49,6 +49,10 @@ pub fn is_name(text: Str) -> Bool {
 expect is_name("Marrella splendens") and is_name("Lit à Marrella")
 expect not is_name(each("", " Ottoia", "Ottoia ", "Ottoia  prolifica", "Ott\noia", "x".repeat(101)))
 
+// What the database's `name_key` gives, which is equal for names that read the same.
+pub type NameKey = Text
+pub data Label is sql.Row { spelling: Text, key: NameKey }
+
 // Text that isn't a Name may still read the same as one. But Postgres refuses a NUL, and would
 // spend hours on the key of a million accents, so such text refers to nothing.
 pub fn can_be_looked_up(text: Str) -> Bool { not text.has('\0') and text.char_count() <= 1000 }

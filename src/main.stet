@@ -15,6 +15,7 @@ import ./database
 import ./refusals
 import ./reports
 import ./schemes
+import ./sheets
 import ./slabs
 import ./specimens
 import ./taxa
@@ -25,6 +26,7 @@ fn add_routes(edit router: http.Router<Text>) {
   slabs.add_routes(edit router)
   taxa.add_routes(edit router)
   specimens.add_routes(edit router)
+  sheets.add_routes(edit router)
   schemes.add_routes(edit router)
   reports.add_routes(edit router)
   router.health("/healthz", () => true)

@@ -20,7 +20,7 @@ pub fn add_routes(edit router: http.Router<Text>) {
 }
 
 // Cubic centimeters, up to a thousand cubic meters.
-type Volume = Int where 1 <= it <= 1_000_000_000
+pub type Volume = Int where 1 <= it <= 1_000_000_000
 
 data SlabFields is Json, Row { label: Name, bed_id: Int, volume_cm3: Volume }
 data Slab is Json, Row { id: Id<Slabs>, label: Text, bed_id: Int, volume_cm3: Int, logged_by: Int }

@@ -1,0 +1,142 @@
+// Decides what a field sheet adds to the records, and which of its rows are bad. It uses no
+// database, and knows each slab and specimen by its label's key.
+import ./fields { Label, NameKey, is_name }
+import ./slabs { Volume }
+import ./spreadsheet { Problem }
+
+pub type Column = bed | slab | volume_cm3 | specimen | other_half
+
+// One row. A field is none if its cell is empty, or isn't a bed or a volume.
+pub data Entry {
+  row: Int,
+  is_ragged: Bool,
+  bed_id: Int?,
+  slab: Label?,
+  volume_cm3: Volume?,
+  specimen: Label?,
+  other_half: Label?,
+}
+
+// What's known of the slabs and specimens that a sheet refers to.
+pub data Facts {
+  bed_of: Map<NameKey, Int> = Map(),
+  volume_of: Map<NameKey, Int> = Map(),
+  slab_of: Map<NameKey, NameKey> = Map(),
+  other_half_of: Map<NameKey, NameKey> = Map(),
+}
+
+// `facts` has what was logged and what the sheet adds. The new records are in the sheet's order,
+// each with its first spelling. None of it may be saved if there are problems.
+pub data Plan {
+  facts: Facts,
+  new_slabs: Map<NameKey, Text> = Map(),
+  new_specimens: Map<NameKey, Text> = Map(),
+  new_pairs: List<(NameKey, NameKey)> = [],
+  problems: List<Problem> = [],
+}
+
+table Fault          | column: Column | reason: Str {
+  unknown_bed        | :bed           | "This has to be the name of a bed."
+  no_slab            | :slab          | "Every row needs a slab."
+  bad_slab_label     | :slab          | "A label has 1 to 100 characters, with no stray spaces."
+  bad_volume         | :volume_cm3    | "A volume is a whole number from 1 to 1000000000."
+  second_bed         | :bed           | "This slab already has a different bed."
+  second_volume      | :volume_cm3    | "This slab already has a different volume."
+  bad_specimen_label | :specimen      | "A label has 1 to 100 characters, with no stray spaces."
+  second_slab        | :slab          | "This specimen is already on a different slab."
+  half_of_nothing    | :other_half    | "An other half needs a specimen in its row."
+  unknown_half       | :other_half    | "That specimen isn't logged, and isn't in this sheet."
+  own_half           | :other_half    | "A specimen can't be its own other half."
+  second_half        | :other_half    | "One of those specimens already has another half."
+  half_in_other_bed  | :other_half    | "The two halves of a fossil have to be in the same bed."
+  bed_splits_pair    | :bed           | "An earlier row puts this specimen's other half in another bed."
+}
+
+pub fn plan(entries: [Entry], logged: Facts) -> Plan {
+  in_sheet = Set.of(entries.filter_map(entry => entry.specimen?.key))
+  var planned = Plan { facts: logged }
+  for entry in entries {
+    if entry.is_ragged {
+      planned.problems.push(spreadsheet.ragged(entry.row))
+      continue
+    }
+
+    // The rest of a bad row still counts, so that one fault doesn't hide or cause another's.
+    slab_fault = planned.add_slab(entry, logged)
+    specimen_fault = planned.add_specimen(entry, logged)
+    pair_fault = planned.add_pair(entry, in_sheet)
+    if (slab_fault else specimen_fault else pair_fault) is some(fault) {
+      planned.problems.push(Problem {
+        row: entry.row,
+        column: fault.column.name,
+        error: fault.reason,
+      })
+    }
+  }
+
+  planned
+}
+
+fn Plan.add_slab(edit self, entry: Entry, logged: Facts) -> Fault? {
+  slab = entry.slab else return if entry.bed_id is none { :unknown_bed } else { :no_slab }
+  has_label = logged.bed_of.has(slab.key) or add_label(edit @new_slabs, slab)
+  bed_agrees = entry.bed_id is some(id) and settle(edit @facts.bed_of, slab.key, id)
+  volume_agrees = entry.volume_cm3 is some(cm3) and settle(edit @facts.volume_of, slab.key, cm3)
+
+  if entry.bed_id is none { return :unknown_bed }
+  if not bed_agrees { return :second_bed }
+  if not has_label { return :bad_slab_label }
+  if entry.volume_cm3 is none { return :bad_volume }
+  if volume_agrees { none } else { :second_volume }
+}
+
+fn Plan.add_specimen(edit self, entry: Entry, logged: Facts) -> Fault? {
+  specimen = try entry.specimen
+  has_label = logged.slab_of.has(specimen.key) or add_label(edit @new_specimens, specimen)
+  had_slab = @facts.slab_of.has(specimen.key)
+  if not settle(edit @facts.slab_of, specimen.key, try entry.slab?.key) { return :second_slab }
+  if not has_label { return :bad_specimen_label }
+
+  // An earlier row may have named it as an other half, before its bed was known.
+  other = try @facts.other_half_of.get(specimen.key)
+  if had_slab or not @facts.are_in_two_beds(specimen.key, other) { return none }
+  if entry.other_half is none { :bed_splits_pair } else { :half_in_other_bed }
+}
+
+fn Plan.add_pair(edit self, entry: Entry, in_sheet: Set<NameKey>) -> Fault? {
+  other = try entry.other_half?.key
+  half = entry.specimen?.key else return :half_of_nothing
+  if other == half { return :own_half }
+  if not in_sheet.has(other) and not @facts.slab_of.has(other) { return :unknown_half }
+  if @facts.other_half_of.get(half) == other { return none }
+  if @facts.are_in_two_beds(half, other) { return :half_in_other_bed }
+
+  edit halves = @facts.other_half_of
+  if halves.has(half) or halves.has(other) { return :second_half }
+  halves[half] = other
+  halves[other] = half
+  @new_pairs.push((half, other))
+  none
+}
+
+fn Facts.are_in_two_beds(self, half: NameKey, other: NameKey) -> Bool {
+  @bed_of_specimen(half) is some(bed)
+    and @bed_of_specimen(other) is some(other_bed)
+    and bed != other_bed
+}
+
+fn Facts.bed_of_specimen(self, specimen: NameKey) -> Int? {
+  @bed_of.get(try @slab_of.get(specimen))
+}
+
+// Only the first spelling is kept, so only that one has to be valid.
+fn add_label(edit spellings: Map<NameKey, Text>, label: Label) -> Bool {
+  if spellings.has(label.key) { return true }
+  spellings[label.key] = label.spelling
+  is_name(label.spelling)
+}
+
+// The first value that's given for a key stands. Returns whether this one agrees with it.
+fn settle<T: Equal + Copy + Owned>(edit known: Map<NameKey, T>, key: NameKey, value: T) -> Bool {
+  known.get_or_insert(key, value) == value
+}

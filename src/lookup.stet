@@ -1,0 +1,75 @@
+// Finds the records that a sheet's cells refer to, a column at a time. Only the database decides
+// which names read the same.
+//
+// Each `limit 1` makes Postgres look its key up in the index. Given a plain join, it may work out
+// the key of every row in the table instead.
+import sql { Row }
+import server/db { Tx }
+import ./access
+import ./fields { Label, NameKey }
+
+// The key of each text in some cells.
+pub type Spellings { key_of: Map<Text, NameKey> }
+
+pub fn Spellings.read(edit tx: Tx, cells: [Str]) -> Spellings {
+  spellings = Set.of(cells.filter(cell => not cell.is_empty() and fields.can_be_looked_up(cell)))
+  labels = tx.all<Label>("""
+    select spelling, name_key(spelling) as key from unnest({spellings}::text[]) as sent (spelling)
+    """)
+  Spellings { key_of: Map.of(labels, label => (label.spelling, label.key)) }
+}
+
+// Text that can't be looked up gets a key that no record has.
+pub fn Spellings.key(self, cell: Str) -> NameKey {
+  if fields.can_be_looked_up(cell) { @key_of[cell] } else { "\0{cell}" }
+}
+
+pub fn Spellings.label(self, cell: Str) -> Label? {
+  if cell.is_empty() { none } else { Label { spelling: cell, key: @key(cell) } }
+}
+
+pub fn Spellings.find(self, cell: Str, ids: Map<NameKey, Int>) -> Int? {
+  ids.get(try @label(cell)?.key)
+}
+
+fn Spellings.keys(self) -> Set<NameKey> { Set.of(@key_of.values()) }
+
+data Found is Row { key: NameKey, id: Int }
+
+pub fn bed_ids(edit tx: Tx, names: Spellings) -> Map<NameKey, Int> {
+  found = tx.all<Found>("""
+    select sent.key, found.id from unnest({names.keys()}::text[]) as sent (key),
+      lateral (select id from {access.beds()} where name_key(name) = sent.key limit 1) found
+    """)
+  Map.of(found, bed => (bed.key, bed.id))
+}
+
+pub data LoggedSlab is Row { key: NameKey, id: Int, bed_id: Int, volume_cm3: Int }
+
+pub fn slabs(edit tx: Tx, labels: Spellings) -> List<LoggedSlab> {
+  tx.all<LoggedSlab>("""
+    select sent.key, found.id, found.bed_id, found.volume_cm3
+    from unnest({labels.keys()}::text[]) as sent (key),
+      lateral (select * from {access.slabs()} where name_key(label) = sent.key limit 1) found
+    """)
+}
+
+pub data LoggedSpecimen is Row {
+  key: NameKey,
+  id: Int,
+  slab_key: NameKey,
+  bed_id: Int,
+  other_half_key: NameKey?,
+}
+
+pub fn specimens(edit tx: Tx, labels: Spellings) -> List<LoggedSpecimen> {
+  tx.all<LoggedSpecimen>("""
+    select sent.key, found.* from unnest({labels.keys()}::text[]) as sent (key), lateral (
+      select half.id, name_key(slab.label) as slab_key, slab.bed_id,
+        name_key(other.label) as other_half_key
+      from {access.specimens()} half
+        join {access.slabs()} on slab.id = half.slab_id
+        left join {access.specimens()} other on other.id = half.other_half_id
+      where name_key(half.label) = sent.key limit 1) found
+    """)
+}

@@ -1,0 +1,140 @@
+// The routes that take a whole sheet. Each looks up the records that it refers to, has a plan made
+// from them, and saves that, all in one transaction and a few statements.
+import json { Json }
+import sql { Row }
+import server/db { Tx }
+import server/http
+import server/verbs { Verbs }
+import ./access { Collector }
+import ./field_sheet { Facts }
+import ./fields { NameKey, NoParameters, Only }
+import ./lookup { LoggedSlab, LoggedSpecimen, Spellings }
+import ./slabs { Volume }
+import ./spreadsheet
+
+pub fn add_routes(edit router: http.Router<Text>) {
+  router.with(http.Options { max_body: spreadsheet.max_bytes }, large => {
+    large.with_errors(spreadsheet.respond, sheets => {
+      sheets.change("POST /sheets/field", log_sheet)
+    })
+  })
+}
+
+// ## Field sheets
+data Logged is Json { slabs_added: Int, specimens_added: Int, pairs_added: Int }
+
+fn log_sheet(collector: Collector, edit tx: Tx, _: Only<NoParameters>, body: http.Body) -> Logged {
+  rows = spreadsheet.read(body.bytes, field_sheet.Column.all.map(column => column.name))
+  bed_names = Spellings.read(edit tx, rows.map(row => cell(row, :bed)))
+  slab_labels = Spellings.read(edit tx, rows.map(row => cell(row, :slab)))
+  labels =
+    Spellings.read(edit tx, rows.flat_map(row => [cell(row, :specimen), cell(row, :other_half)]))
+  bed_ids = lookup.bed_ids(edit tx, bed_names)
+  entries = rows.map(row => field_sheet.Entry {
+    row: row.number,
+    is_ragged: row.is_ragged,
+    bed_id: bed_names.find(cell(row, :bed), bed_ids),
+    slab: slab_labels.label(cell(row, :slab)),
+    volume_cm3: parse_volume(cell(row, :volume_cm3)),
+    specimen: labels.label(cell(row, :specimen)),
+    other_half: labels.label(cell(row, :other_half)),
+  })
+
+  logged_slabs = lookup.slabs(edit tx, slab_labels)
+  specimens = lookup.specimens(edit tx, labels)
+  plan = field_sheet.plan(entries, facts_of(logged_slabs, specimens))
+  if not plan.problems.is_empty() { fail spreadsheet.refusal(plan.problems) }
+
+  var slab_ids = Map.of(logged_slabs, slab => (slab.key, slab.id))
+  var specimen_ids = Map.of(specimens, specimen => (specimen.key, specimen.id))
+  for added in add_slabs(collector, edit tx, plan) {
+    slab_ids[slab_labels.key(added.label)] = added.id
+  }
+
+  for added in add_specimens(collector, edit tx, plan, slab_ids) {
+    specimen_ids[labels.key(added.label)] = added.id
+  }
+
+  add_pairs(collector, edit tx, plan, specimen_ids)
+  Logged {
+    slabs_added: plan.new_slabs.size,
+    specimens_added: plan.new_specimens.size,
+    pairs_added: plan.new_pairs.size,
+  }
+}
+
+fn cell(row: spreadsheet.Row, column: field_sheet.Column) -> Str { row.cells[Int(column)] }
+
+fn parse_volume(text: Str) -> Volume? { Volume.of(try Int.of(try text.to_u64())) }
+
+fn facts_of(logged_slabs: [LoggedSlab], specimens: [LoggedSpecimen]) -> Facts {
+  var facts = Facts {}
+  for slab in logged_slabs {
+    facts.bed_of[slab.key] = slab.bed_id
+    facts.volume_of[slab.key] = slab.volume_cm3
+  }
+
+  for specimen in specimens {
+    facts.slab_of[specimen.key] = specimen.slab_key
+    facts.bed_of[specimen.slab_key] = specimen.bed_id
+    if specimen.other_half_key is some(other) {
+      facts.other_half_of[specimen.key] = other
+      facts.other_half_of[other] = specimen.key
+    }
+  }
+
+  facts
+}
+
+data Added is Row { id: Int, label: Text }
+
+fn add_slabs(collector: Collector, edit tx: Tx, plan: field_sheet.Plan) -> List<Added> {
+  bed_ids = plan.new_slabs.map((key, _) => plan.facts.bed_of[key])
+  volumes = plan.new_slabs.map((key, _) => plan.facts.volume_of[key])
+  tx.execute_all<Added>("""
+    insert into {access.slabs_to_edit(collector)} (label, bed_id, volume_cm3, logged_by)
+    select label, bed_id, volume_cm3, {collector.account_id}
+    from unnest({plan.new_slabs.values()}::text[], {bed_ids}::bigint[], {volumes}::bigint[])
+      as sent (label, bed_id, volume_cm3)
+    returning id, label
+    """)
+}
+
+fn add_specimens(
+  collector: Collector,
+  edit tx: Tx,
+  plan: field_sheet.Plan,
+  slab_ids: Map<NameKey, Int>,
+) -> List<Added> {
+  on_slabs = plan.new_specimens.map((key, _) => slab_ids[plan.facts.slab_of[key]])
+  tx.execute_all<Added>("""
+    insert into {access.specimens_to_edit(collector)} (label, slab_id, logged_by)
+    select label, slab_id, {collector.account_id}
+    from unnest({plan.new_specimens.values()}::text[], {on_slabs}::bigint[]) as sent (label, slab_id)
+    returning id, label
+    """)
+}
+
+// Both halves change in one statement, since neither may point at the other alone.
+fn add_pairs(collector: Collector, edit tx: Tx, plan: field_sheet.Plan, ids: Map<NameKey, Int>) {
+  var other_ids = Map<Int, Int>()
+  for (half, other) in plan.new_pairs {
+    other_ids[ids[half]] = ids[other]
+    other_ids[ids[other]] = ids[half]
+  }
+
+  tx.execute("""
+    update {access.specimens_to_edit(collector)} set other_half_id = {by_specimen(other_ids)}
+    where id = any({other_ids.keys()})
+    """)
+}
+
+// Each specimen's own value from a map of ids. An update through src/access can't join, and a JSON
+// object is searched by its key, where an array would be scanned for each row.
+fn by_specimen(values: Map<Int, Int>) -> sql.Fragment<Int> {
+  """
+    ((select jsonb_object_agg(sent.id, sent.value)
+      from unnest({values.keys()}::bigint[], {values.values()}::bigint[]) as sent (id, value)
+    ) ->> specimen.id::text)::bigint
+    """
+}

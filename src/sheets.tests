@@ -1,0 +1,168 @@
+import json { Json }
+import keys
+import server/scenarios { Reply, TestClient, anonymous }
+import server/test_db
+import ./helpers { add_member, created, post_bed, post_taxon, test_keys, with_server }
+import ./spreadsheet { Problem }
+
+with scenarios
+with Keys, keys.KeyChecks = test_keys()
+
+// Two collectors and two specialists, whose accounts are numbered from 1.
+data Team { ann: TestClient, bo: TestClient, sam: TestClient, tess: TestClient }
+
+fn with_quarry(scene: fn(Team)) {
+  with_server(() => {
+    (ann, bo) = (add_member("ann", [:collector]), add_member("bo", [:collector]))
+    (sam, tess) = (add_member("sam", [:specialist]), add_member("tess", [:specialist]))
+    _ = (created(post_bed(ann, "A", 0, 10)), created(post_bed(ann, "B", 10, 20)))
+    phylum = created(post_taxon(sam, "Arthropoda", :phylum))
+    for name in ["Marrella", "Canadaspis"] { _ = created(post_taxon(sam, name, :species, phylum)) }
+    _ = created(post_taxon(sam, "Ottoia", :species))
+    scene(Team { ann, bo, sam, tess })
+  })
+}
+
+// Returns a reply's counts, as in "4, 4, 1", or its problems, as in "3 bed, 5 null".
+fn outcome(reply: Reply, counts: [Str]) -> Text {
+  if reply.status() == 200 { return counts.map(name => reply.json_at(name)).join(", ") }
+  if reply.status() != 400 { return "status {reply.status()}" }
+
+  expect reply.text_at("code") == "bad_sheet"
+  problems = json.decode<List<Problem>>(reply.json_at("problems"))
+  expect problems.all(problem => not problem.error.is_blank())
+  problems.map(problem => "{problem.row} {problem.column else "null"}").join(", ")
+}
+
+const field_header: Str = "bed,slab,volume_cm3,specimen,other_half"
+
+fn send_field(client: TestClient, sheet: Str) -> Text {
+  outcome(client.post("/sheets/field", sheet, :text), [
+    "slabs_added", "specimens_added", "pairs_added",
+  ])
+}
+
+fn log(client: TestClient, rows: [Text]) -> Text {
+  send_field(client, "{field_header}\n{rows.join("\n")}")
+}
+
+// `xmin` changes with every write to a row, even one that leaves its values alone.
+fn records() -> Text {
+  slab_rows = test_db.rows("select xmin::text, slab::text from slab order by id")
+  "{slab_rows} {test_db.rows("select xmin::text, specimen::text from specimen order by id")}"
+}
+
+fn listed(reply: Reply, list: Str, names: [Str]) -> List<Text> {
+  List.filled_by(
+    reply.int_at("{list}.size"),
+    at => names.map(name => reply.json_at("{list}.{at}.{name}")).join(" "),
+  )
+}
+
+fn abundance(client: TestClient) -> List<Text> {
+  listed(client.get("/reports/abundance"), "units", ["volume_cm3", "specimens", "per_m3"])
+}
+
+fn labels_at(client: TestClient, path: Str) -> Text {
+  listed(client.get(path), "items", ["label"]).join(" ")
+}
+
+const season: List<Text> = [
+  "A,W1,20000,1a,1b", "A,W1,20000,2,", "A,W2,10000,1b,", "A,W3,20000,,", "B,W4,5000,3,",
+]
+
+// ## Field sheets
+test "a field sheet logs each slab, specimen and pair once" {
+  with_quarry(team => {
+    expect log(team.bo, season) == "4, 4, 1"
+    expect abundance(team.bo) == ["50000 2 40.00", "5000 1 200.00"]
+    expect listed(team.bo.get("/slabs"), "items", ["label", "bed_id", "logged_by"])
+      == [`"W1" 1 2`, `"W2" 1 2`, `"W3" 1 2`, `"W4" 2 2`]
+    expect listed(team.bo.get("/specimens"), "items", [
+      "label", "slab_id", "other_half_id", "logged_by",
+    ]) == [`"1a" 1 3 2`, `"2" 1 null 2`, `"1b" 2 1 2`, `"3" 4 null 2`]
+  })
+}
+
+test "a field sheet that's sent again adds only its new rows" {
+  with_quarry(team => {
+    _ = log(team.ann, season)
+    before = records()
+    expect log(team.bo, season) == "0, 0, 0" and records() == before
+
+    expect log(team.bo, season + ["a,w2,10000,1B,1A", "B,W4,5000,4,3"]) == "0, 1, 1"
+    expect labels_at(team.bo, "/specimens") == `"1a" "2" "1b" "3" "4"`
+    expect abundance(team.bo)[1] == "5000 1 200.00"
+  })
+}
+
+test "a field sheet with problems lists them all, and logs nothing" {
+  with_quarry(team => {
+    _ = log(team.ann, season)
+    before = records()
+    rows: List<Text> = [
+      "A,W5,100,5,", "Z,W6,100,6,", "A,W5,200,7,", ",,,,", "A,W2,10000,2,", "A,W1,20000,8,1a",
+      "A,W1,20000,9,3", "A,W7,0,,",
+    ]
+    expect log(team.ann, rows)
+      == "3 bed, 4 volume_cm3, 6 slab, 7 other_half, 8 other_half, 9 volume_cm3"
+    expect records() == before
+  })
+}
+
+test "a field sheet is taken as a spreadsheet saves it, and keeps the first spellings" {
+  with_quarry(team => {
+    header = "\u{feff}specimen,other_half,slab,bed,volume_cm3"
+    expect send_field(team.ann, "{header}\r\n\" 7, left \",,WQ-9,B,300\r\n8,,wq\u{2013}9,B,300\r\n")
+      == "1, 2, 0"
+    expect abundance(team.ann)[1] == "300 2 6666.67"
+    expect labels_at(team.ann, "/slabs?label=wq-9") == `"WQ-9"`
+    expect labels_at(team.ann, "/specimens?label=7%2C%20LEFT") == `"7, left"`
+    expect labels_at(team.ann, "/specimens?label=7%2C%20LEFT&identified=true") == ""
+    expect labels_at(team.ann, "/specimens?label=7") == ""
+
+    expect log(team.ann, ["A,W 1,9,9a,9B", "A,w  1,9,9b,9A", "A,W 1,9,9B,"]) == "1, 2, 1"
+    expect labels_at(team.ann, "/specimens?slab_id=2") == `"9a" "9b"`
+  })
+}
+
+test "a field sheet needs its own header, a collector and no parameters" {
+  with_quarry(team => {
+    expect send_field(team.ann, field_header) == "0, 0, 0"
+    expect send_field(team.ann, "") == "1 bed"
+    expect send_field(team.ann, "bed,slab,volume_cm3,specimen") == "1 other_half"
+    expect send_field(team.ann, "{field_header},taxon") == "1 taxon"
+    expect log(team.sam, season) == "status 403" and log(anonymous(), season) == "status 401"
+
+    reply = team.ann.post("/sheets/field?replace=true", field_header, :text)
+    expect reply.status() == 400 and reply.text_at("field") == "replace"
+  })
+}
+
+test "each fault is put down to its own row and column" {
+  with_quarry(team => {
+    _ = log(team.ann, season)
+    before = records()
+    cases: List<(Text, Text)> = [
+      (",N,1,,|A,,1,,|B,W1,20000,,|A,W1,1,,", "2 bed, 3 slab, 4 bed, 5 volume_cm3"),
+      (
+        "A,N,,,|A,N,1.5,,|A,N,1000000001,,|A,N,1000000000,,",
+        "2 volume_cm3, 3 volume_cm3, 4 volume_cm3",
+      ),
+      ("A,N  1,1,,|A,N,1,{"x".repeat(101)},|A,N,1,{"y".repeat(100)},", "2 slab, 3 specimen"),
+      ("\0,N,1,,|A,\0,1,,|A,N,1,x\0,|A,N,1,x,\0", "2 bed, 3 slab, 4 specimen, 5 other_half"),
+      ("A,N,1,,2|A,N,1,x,X|A,N,1,y,z", "2 other_half, 3 other_half, 4 other_half"),
+      ("A,W1,20000,1a,2|A,N,1,x,2|A,N,1,y,2", "2 other_half, 4 other_half"),
+      ("A,N,1,x,y|A,N,1,y,z|A,N,1,z,", "3 other_half"),
+      // Of two rows that disagree, only the later is bad.
+      ("A,N,100,,|A,N,200,,|A,N,100,,", "3 volume_cm3"),
+      ("A,N,1,x,y|B,M,1,y,x", "3 other_half"),
+      ("A,N,1,x,y|B,M,1,y,|A,N,1,x,", "3 bed"),
+      // A bad row neither hides a later one, nor spoils one that refers to it.
+      ("Z,N,1,x,|A,N,2,,|A,M,1,x,", "2 bed, 3 volume_cm3, 4 slab"),
+      ("A,N,1,x,y|Z,M,1,y,|A,N,1,v,w|A,N,1,w", "3 bed, 5 null"),
+    ]
+    for (rows, problems) in cases { expect log(team.ann, [rows.replace("|", "\n")]) == problems }
+    expect records() == before
+  })
+}
