@@ -51,6 +51,8 @@ fn set_up_team(name: Str) -> Customer {
   rows = "{name} 0,{name} sheet,500,{name} e,{name} f\n{name} 0,{name} slab,500,{name} f,"
   field_sheet = "bed,slab,volume_cm3,specimen,other_half\n{rows}"
   expect lead.post("/sheets/field", field_sheet, :text).status() == 200
+  names = "specimen,taxon\n{name} e,{name} taxon"
+  expect lead.post("/sheets/identifications", names, :text).status() == 200
 
   scheme = new_scheme(lead, "{name} scheme")
   _ = created(post_merge(lead, scheme, stack[0], stack[1]))
@@ -79,6 +81,8 @@ fn set_up_team(name: Str) -> Customer {
     ],
     refused: [
       (no_specialist, "PUT /specimens/:id/identification"),
+      (no_specialist, "POST /sheets/identifications"),
+      (no_collector, "POST /sheets/field"),
       (leaver, "GET /* except /healthz"),
     ],
   }

@@ -44,6 +44,14 @@ pub fn bed_ids(edit tx: Tx, names: Spellings) -> Map<NameKey, Int> {
   Map.of(found, bed => (bed.key, bed.id))
 }
 
+pub fn taxon_ids(edit tx: Tx, names: Spellings) -> Map<NameKey, Int> {
+  found = tx.all<Found>("""
+    select sent.key, found.id from unnest({names.keys()}::text[]) as sent (key),
+      lateral (select id from {access.taxa()} where name_key(name) = sent.key limit 1) found
+    """)
+  Map.of(found, taxon => (taxon.key, taxon.id))
+}
+
 pub data LoggedSlab is Row { key: NameKey, id: Int, bed_id: Int, volume_cm3: Int }
 
 pub fn slabs(edit tx: Tx, labels: Spellings) -> List<LoggedSlab> {
@@ -60,13 +68,14 @@ pub data LoggedSpecimen is Row {
   slab_key: NameKey,
   bed_id: Int,
   other_half_key: NameKey?,
+  taxon_id: Int?,
 }
 
 pub fn specimens(edit tx: Tx, labels: Spellings) -> List<LoggedSpecimen> {
   tx.all<LoggedSpecimen>("""
     select sent.key, found.* from unnest({labels.keys()}::text[]) as sent (key), lateral (
       select half.id, name_key(slab.label) as slab_key, slab.bed_id,
-        name_key(other.label) as other_half_key
+        name_key(other.label) as other_half_key, half.taxon_id
       from {access.specimens()} half
         join {access.slabs()} on slab.id = half.slab_id
         left join {access.specimens()} other on other.id = half.other_half_id

@@ -5,9 +5,10 @@ import sql { Row }
 import server/db { Tx }
 import server/http
 import server/verbs { Verbs }
-import ./access { Collector }
+import ./access { Collector, Specialist }
 import ./field_sheet { Facts }
 import ./fields { NameKey, NoParameters, Only }
+import ./identification_sheet { Cell }
 import ./lookup { LoggedSlab, LoggedSpecimen, Spellings }
 import ./slabs { Volume }
 import ./spreadsheet
@@ -16,6 +17,7 @@ pub fn add_routes(edit router: http.Router<Text>) {
   router.with(http.Options { max_body: spreadsheet.max_bytes }, large => {
     large.with_errors(spreadsheet.respond, sheets => {
       sheets.change("POST /sheets/field", log_sheet)
+      sheets.change("POST /sheets/identifications", identify_sheet)
     })
   })
 }
@@ -129,6 +131,51 @@ fn add_pairs(collector: Collector, edit tx: Tx, plan: field_sheet.Plan, ids: Map
     """)
 }
 
+// ## Identifications
+data Revising is http.Query { replace: Bool = false }
+data Identified is Json { identified: Int, replaced: Int }
+
+fn identify_sheet(
+  specialist: Specialist,
+  edit tx: Tx,
+  _: Only<Revising>,
+  revising: Revising,
+  body: http.Body,
+) -> Identified {
+  rows = spreadsheet.read(body.bytes, identification_sheet.Column.all.map(column => column.name))
+  labels = Spellings.read(edit tx, rows.map(row => row.cells[0]))
+  names = Spellings.read(edit tx, rows.map(row => row.cells[1]))
+  specimens = lookup.specimens(edit tx, labels)
+  specimen_ids = Map.of(specimens, specimen => (specimen.key, specimen.id))
+  taxon_ids = lookup.taxon_ids(edit tx, names)
+  entries = rows.map(row => identification_sheet.Entry {
+    row: row.number,
+    is_ragged: row.is_ragged,
+    specimen: referent(labels.label(row.cells[0]), specimen_ids),
+    taxon: referent(names.label(row.cells[1]), taxon_ids),
+  })
+
+  taxon_of = Map.of_pairs(
+    specimens.filter_map(specimen => specimen.taxon_id.map(taxon_id => (specimen.id, taxon_id)))
+  )
+  plan = identification_sheet.plan(entries, taxon_of, revising.replace)
+  if not plan.problems.is_empty() { fail spreadsheet.refusal(plan.problems) }
+
+  tx.execute("""
+    update {access.specimens_to_identify(specialist)}
+    set taxon_id = {by_specimen(plan.changes)}, identified_by = {specialist.account_id}
+    where id = any({plan.changes.keys()})
+    """)
+  replaced = plan.changes.count((id, _) => taxon_of.has(id))
+  Identified { identified: plan.changes.size - replaced, replaced }
+}
+
+fn referent(label: fields.Label?, ids: Map<NameKey, Int>) -> Cell {
+  key = label?.key else return :empty
+  :id(ids.get(key) else return :unknown)
+}
+
+// ## Both sheets
 // Each specimen's own value from a map of ids. An update through src/access can't join, and a JSON
 // object is searched by its key, where an array would be scanned for each row.
 fn by_specimen(values: Map<Int, Int>) -> sql.Fragment<Int> {
