@@ -51,6 +51,10 @@ pub fn main() {
   // handler has checked is still true when it commits.
   var opened = db.open_from_settings(db.all_serializable(), plain: db.plain_of<database.Migrations>)
   access.allow_callable()
+
+  // A full sheet takes seconds, so it would lose to a stream of quick writes every time, unless
+  // they can be held back for that long.
+  opened.max_write_pause = 10s
   opened.migrate<database.Migrations>()
 
   // Up to four cores serve requests. They share what's created above, and the database's

@@ -25,8 +25,14 @@ pub fn add_routes(edit router: http.Router<Text>) {
 // ## Field sheets
 data Logged is Json { slabs_added: Int, specimens_added: Int, pairs_added: Int }
 
+// At the commit, the database checks its rules on each new record, by plans that suit its
+// statistics. If those are from when the quarry had a slab or two, that takes minutes. It takes a
+// fraction of a second to refresh them, which is worth it for this many records.
+const many_records = 50
+
 fn log_sheet(collector: Collector, edit tx: Tx, _: Only<NoParameters>, body: http.Body) -> Logged {
   rows = spreadsheet.read(body.bytes, field_sheet.Column.all.map(column => column.name))
+  use_indexes(edit tx)
   bed_names = Spellings.read(edit tx, rows.map(row => cell(row, :bed)))
   slab_labels = Spellings.read(edit tx, rows.map(row => cell(row, :slab)))
   labels =
@@ -58,6 +64,10 @@ fn log_sheet(collector: Collector, edit tx: Tx, _: Only<NoParameters>, body: htt
   }
 
   add_pairs(collector, edit tx, plan, specimen_ids)
+  if plan.new_slabs.size + plan.new_specimens.size + plan.new_pairs.size >= many_records {
+    tx.execute("analyze slab (id, bed_id), specimen (id, slab_id, other_half_id)")
+  }
+
   Logged {
     slabs_added: plan.new_slabs.size,
     specimens_added: plan.new_specimens.size,
@@ -143,6 +153,7 @@ fn identify_sheet(
   body: http.Body,
 ) -> Identified {
   rows = spreadsheet.read(body.bytes, identification_sheet.Column.all.map(column => column.name))
+  use_indexes(edit tx)
   labels = Spellings.read(edit tx, rows.map(row => row.cells[0]))
   names = Spellings.read(edit tx, rows.map(row => row.cells[1]))
   specimens = lookup.specimens(edit tx, labels)
@@ -176,6 +187,16 @@ fn referent(label: fields.Label?, ids: Map<NameKey, Int>) -> Cell {
 }
 
 // ## Both sheets
+// Lookups, foreign keys and rules each run once for a row, so a plan that scans a table would do
+// that 10,000 times. This rules out such plans, including those kept from when the table was small.
+fn use_indexes(edit tx: Tx) {
+  tx.execute("set local enable_seqscan = off")
+  tx.execute("set local enable_hashjoin = off")
+  tx.execute("set local enable_mergejoin = off")
+  tx.execute("set local plan_cache_mode = force_custom_plan")
+  tx.execute("set local jit = off")
+}
+
 // Each specimen's own value from a map of ids. An update through src/access can't join, and a JSON
 // object is searched by its key, where an array would be scanned for each row.
 fn by_specimen(values: Map<Int, Int>) -> sql.Fragment<Int> {
