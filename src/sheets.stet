@@ -98,6 +98,8 @@ fn facts_of(logged_slabs: [LoggedSlab], specimens: [LoggedSpecimen]) -> Facts {
   facts
 }
 
+// If another request logs one of these labels meanwhile, `on conflict` has the whole transaction
+// run again, so that the plan sees it. Nothing is skipped. A plain insert would fail with 409.
 data Added is Row { id: Int, label: Text }
 
 fn add_slabs(collector: Collector, edit tx: Tx, plan: field_sheet.Plan) -> List<Added> {
@@ -108,7 +110,7 @@ fn add_slabs(collector: Collector, edit tx: Tx, plan: field_sheet.Plan) -> List<
     select label, bed_id, volume_cm3, {collector.account_id}
     from unnest({plan.new_slabs.values()}::text[], {bed_ids}::bigint[], {volumes}::bigint[])
       as sent (label, bed_id, volume_cm3)
-    returning id, label
+    on conflict do nothing returning id, label
     """)
 }
 
@@ -123,7 +125,7 @@ fn add_specimens(
     insert into {access.specimens_to_edit(collector)} (label, slab_id, logged_by)
     select label, slab_id, {collector.account_id}
     from unnest({plan.new_specimens.values()}::text[], {on_slabs}::bigint[]) as sent (label, slab_id)
-    returning id, label
+    on conflict do nothing returning id, label
     """)
 }
 

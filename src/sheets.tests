@@ -1,8 +1,12 @@
 import json { Json }
 import keys
+import tasks
 import server/scenarios { Reply, TestClient, anonymous }
 import server/test_db
-import ./helpers { add_member, created, post_bed, post_taxon, test_keys, with_server }
+import ./helpers {
+  add_member, created, post_bed, post_slab, post_specimen, post_taxon, put_identification,
+  put_other_half, test_keys, with_server,
+}
 import ./spreadsheet { Problem }
 
 with scenarios
@@ -234,5 +238,99 @@ test "identifications need a specialist, and take only replace" {
       reply = team.sam.post("/sheets/identifications?{query}", "specimen,taxon", :text)
       expect reply.status() == 400 and reply.text_at("field") == query.cut('=').0
     }
+  })
+}
+
+// ## Limits
+fn full_sheet(bed: Str) -> List<Text> {
+  List.filled_by(10_000, number => "{bed},S{number / 100},1000,{number},{number ^ 1}")
+}
+
+test "a sheet may have 10,000 rows, and its first 100 problems are listed" {
+  set_time_limit(2m)
+  with_quarry(team => {
+    expect log(team.ann, full_sheet("A") + ["A,S0,1000,,"]) == "status 413"
+    expect identify(team.sam, List.filled(10_001, "1,")) == "status 413"
+    expect log(team.ann, full_sheet("Z")) == List.filled_by(100, at => "{at + 2} bed").join(", ")
+    expect log(team.ann, full_sheet("A")) == "100, 10000, 5000"
+    expect abundance(team.ann)[0] == "100000 5000 50000.00"
+    expect post_bed(team.ann, "x".repeat(65_536), 20, 30).status() == 413
+  })
+}
+
+// ## Races
+test "a full sheet that two collectors send at once is logged once" {
+  set_time_limit(2m)
+  with_quarry(team => {
+    outcomes = tasks.map([team.ann, team.bo], collector => log(collector, full_sheet("A")))
+    expect outcomes.sorted() == ["0, 0, 0", "100, 10000, 5000"]
+    expect abundance(team.ann)[0] == "100000 5000 50000.00"
+  })
+}
+
+// Each of these writes clashes with `racing_rows`, which then has this problem.
+table Rival         | problem: Str {
+  logs_the_slab     | "3 volume_cm3"
+  logs_the_specimen | "3 slab"
+  pairs_the_half    | "3 other_half"
+  moves_the_half    | "3 other_half"
+  sends_a_sheet     | "3 bed"
+}
+
+const racing_rows: List<Text> = ["A,W5,100,5,", "B,W6,100,6,3"]
+
+fn Rival.write(self, client: TestClient) -> Reply {
+  match self {
+    :logs_the_slab => post_slab(client, "w6", 2, 200)
+    :logs_the_specimen => post_specimen(client, "6", 4)
+    :pairs_the_half => put_other_half(client, 4, 5)
+    :moves_the_half => client.patch("/slabs/4", `{"bed_id":1}`)
+    :sends_a_sheet => client.post("/sheets/field", "{field_header}\nA,w6,100,,", :text)
+  }
+}
+
+test "of a field sheet and a write that clashes with it, just one is taken" {
+  set_time_limit(2m)
+  rival = each(Rival.all)
+  with_quarry(team => {
+    _ = log(team.ann, season + ["B,W4,5000,4,"])
+    outcomes = simulate(only: [], () => tasks.map_index(2, i => {
+      if i == 0 { log(team.ann, racing_rows) } else { "{rival.write(team.bo).status()}" }
+    }))
+
+    first_row = labels_at(team.ann, "/slabs?label=W5") + labels_at(team.ann, "/specimens?label=5")
+    if outcomes[1] is "200" | "201" {
+      expect outcomes[0] == rival.problem and first_row == ""
+    } else {
+      expect outcomes[1] == if rival == :sends_a_sheet { "400" } else { "409" }
+      expect outcomes[0] == "2, 2, 1" and first_row == `"W5""5"`
+    }
+  })
+}
+
+test "a sheet can't undo an identification that's made as it arrives" {
+  with_quarry(team => {
+    _ = log(team.ann, season)
+    outcomes = simulate(only: [], () => tasks.map_index(2, i => {
+      if i == 0 {
+        identify(team.sam, ["1a,Ottoia", "2,Ottoia"])
+      } else {
+        "{put_identification(team.tess, 2, 2).status()}"
+      }
+    }))
+
+    first = if outcomes[0] == "2, 0" { "4 3" } else { "null null" }
+    expect outcomes[0] is "2, 0" | "3 taxon" and outcomes[1] == "200"
+    expect identifications(team.sam) == [first, "2 4", "null null", "null null"]
+  })
+}
+
+test "a sheet whose reply is lost can be sent again" {
+  with_quarry(team => {
+    retrying = team.ann.with_header("idempotency-key", "k")
+    sheet = "{field_header}\n{season.join("\n")}"
+    _ = simulate(only: [:lost_reply], () => retrying.post("/sheets/field", sheet, :text))
+    expect send_field(retrying, sheet) == "4, 4, 1" and send_field(team.ann, sheet) == "0, 0, 0"
+    expect abundance(team.ann) == ["50000 2 40.00", "5000 1 200.00"]
   })
 }
