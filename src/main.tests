@@ -5,7 +5,7 @@ import random { Rng }
 import sim
 import server/scenarios { Reply, TestClient }
 import ./helpers { add_member, put_other_half, test_keys, with_server }
-import ./model { Bed, Merge, Quarry, Scheme, Slab, Specimen, Taxon }
+import ./model { Bed, FieldRow, Merge, Quarry, Scheme, Slab, Specimen, Taxon }
 import ./rarefaction { Species }
 import ./taxa { Rank }
 
@@ -244,6 +244,94 @@ fn check_reads(client: TestClient, quarry: Quarry) {
   }
 }
 
+// ## Sheets
+fn either_case(edit rng: Rng, name: Str) -> Text {
+  if rng.chance(0.5) { name.upper_ascii() } else { name }
+}
+
+// Rows that would be taken, until some of their cells are changed. Labels are drawn from few, so
+// that rows meet each other and earlier sheets.
+fn draw_field_rows(edit rng: Rng, quarry: Quarry) -> List<FieldRow> {
+  beds = quarry.beds.map((_, bed) => bed.name)
+  bed = rng.choice(beds) else "No bed"
+  var rows = List<FieldRow>()
+  for _ in 0..rng.between(1, 4) {
+    var slab = "{bed} slab {rng.below(3)}"
+    specimen = if rng.chance(0.1) { "" } else { "Find {rng.below(40)}" }
+    if quarry.specimen_id(specimen) is some(id) {
+      slab = quarry.slabs[quarry.specimens[id].slab_id].label
+    }
+
+    logged = quarry.slab_id(slab).map(id => quarry.slabs[id])
+    rows.push(FieldRow {
+      bed: either_case(edit rng, logged.map(found => quarry.beds[found.bed_id].name) else bed),
+      slab: either_case(edit rng, slab),
+      volume_cm3: logged?.volume_cm3 else 700,
+      specimen: either_case(edit rng, specimen),
+      other_half: "",
+    })
+  }
+
+  if rng.chance(0.5) { rows.push(rows[0]) }
+  labels = rows.map(row => row.specimen) + ["Find {rng.below(40)}"]
+  for edit row in rows {
+    match rng.below(25) {
+      0 => row.bed = rng.choice(beds) else "No bed"
+      1 => row.slab = "{bed} slab 0"
+      2 => row.volume_cm3 = 1400
+      3..=9 => row.other_half = either_case(edit rng, labels[rng.below(labels.size)])
+      else => {}
+    }
+  }
+
+  rows
+}
+
+fn counts_in(reply: Reply, names: [Str]) -> List<Int>? {
+  if reply.status() == 200 { return names.map(name => reply.int_at(name)) }
+  expect reply.status() == 400 and reply.text_at("code") == "bad_sheet"
+  none
+}
+
+// Each sheet is sent twice running.
+fn send_field_sheet(write: Write, edit rng: Rng, edit quarry: Quarry) {
+  rows = draw_field_rows(edit rng, quarry)
+  lines = rows.map(row => "{row.bed},{row.slab},{row.volume_cm3},{row.specimen},{row.other_half}")
+  sheet = "bed,slab,volume_cm3,specimen,other_half\n{lines.join("\n")}"
+  names = ["slabs_added", "specimens_added", "pairs_added"]
+  first = counts_in(write.client.post("/sheets/field", sheet, :text), names)
+  second = counts_in(write.client.post("/sheets/field", sheet, :text), names)
+
+  after = read_quarry(write.client)
+  var changed = copy quarry
+  expect first == changed.log_sheet(rows, write.account_id, after)
+  if first is not none { quarry = changed }
+  expect after == quarry and second == first.map(counts => counts.map(_ => 0))
+}
+
+fn send_identifications(write: Write, edit rng: Rng, edit quarry: Quarry) {
+  labels = quarry.specimens.map((_, specimen) => specimen.label).last_items(8) + ["No specimen"]
+  taxa = quarry.taxa.map((_, taxon) => taxon.name) + ["", "No taxon"]
+  rows = List.filled_by(
+    rng.between(1, 3),
+    _ => (
+      either_case(edit rng, labels[rng.below(labels.size)]),
+      either_case(edit rng, taxa[rng.below(taxa.size)]),
+    ),
+  )
+
+  may_replace = rng.chance(0.5)
+  path = "/sheets/identifications?replace={may_replace}"
+  sheet = "specimen,taxon\n{rows.map(((label, name)) => "{label},{name}").join("\n")}"
+  first = counts_in(write.client.post(path, sheet, :text), ["identified", "replaced"])
+  second = counts_in(write.client.post(path, sheet, :text), ["identified", "replaced"])
+
+  var changed = copy quarry
+  expect first == changed.identify_sheet(rows, write.account_id, may_replace)
+  if first is not none { quarry = changed }
+  expect second == first.map(counts => counts.map(_ => 0))
+}
+
 const verbs: List<Verb> = [:add, :add, :add, :add, :correct, :delete]
 
 test "the server takes the writes that the model does, and reports the same" (seed: sim.Seed) {
@@ -262,6 +350,11 @@ test "the server takes the writes that the model does, and reports the same" (se
         } else {
           expect reply.status() is 400 | 409
         }
+      }
+
+      if step % 6 == 0 {
+        send_field_sheet(write, edit rng, edit quarry)
+        send_identifications(write, edit rng, edit quarry)
       }
 
       if step % 20 == 0 { check_reads(team[0], quarry) }

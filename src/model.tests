@@ -86,6 +86,76 @@ fn Quarry.takes_in(self, merge: Merge, bed: Bed) -> Bool {
   @beds[merge.bottom_bed_id].base_mm <= bed.base_mm < @beds[merge.top_bed_id].top_mm
 }
 
+// ## Sheets
+// Each is done as single requests would do it, and returns none if one would be refused. Names here
+// differ only in case.
+pub data FieldRow { bed: Text, slab: Text, volume_cm3: Int, specimen: Text, other_half: Text }
+
+fn id_of<T>(records: Map<Int, T>, name: Str, name_of: fn(T) -> Text) -> Int? {
+  records.keys().first_where(id => name_of(records[id]).lower_ascii() == name.lower_ascii())
+}
+
+pub fn Quarry.slab_id(self, label: Str) -> Int? { id_of(@slabs, label, slab => slab.label) }
+pub fn Quarry.specimen_id(self, label: Str) -> Int? { id_of(@specimens, label, half => half.label) }
+
+// A new record takes the id that it has in `numbered`, if it's there.
+pub fn Quarry.log_sheet(
+  edit self,
+  rows: [FieldRow],
+  logged_by: Int,
+  numbered: Quarry,
+) -> List<Int>? {
+  (slabs_before, specimens_before) = (@slabs.size, @specimens.size)
+  for at, row in rows {
+    bed_id = try id_of(@beds, row.bed, bed => bed.name)
+    slab_id = @slab_id(row.slab) else numbered.slab_id(row.slab) else (-1 - at)
+    slab =
+      @slabs.get_or_insert(slab_id, Slab { label: row.slab, bed_id, volume_cm3: row.volume_cm3 })
+    if slab.bed_id != bed_id or slab.volume_cm3 != row.volume_cm3 { return none }
+    if row.specimen.is_empty() { continue }
+
+    id = @specimen_id(row.specimen) else numbered.specimen_id(row.specimen) else (-1 - at)
+    specimen = @specimens.get_or_insert(id, Specimen { label: row.specimen, slab_id, logged_by })
+    if specimen.slab_id != slab_id { return none }
+  }
+
+  var pairs = 0
+  for row in rows.filter(row => not row.other_half.is_empty()) {
+    (id, other_id) = (try @specimen_id(row.specimen), try @specimen_id(row.other_half))
+    if @specimens[id].other_half_id == other_id { continue }
+    @pair(id, other_id)
+    if not @keeps_the_rules() { return none }
+    pairs += 1
+  }
+
+  [@slabs.size - slabs_before, @specimens.size - specimens_before, pairs]
+}
+
+pub fn Quarry.identify_sheet(
+  edit self,
+  rows: [(Text, Text)],
+  account_id: Int,
+  may_replace: Bool,
+) -> List<Int>? {
+  var identified = 0, replaced = 0, named = Set<Int>()
+  for (label, name) in rows {
+    id = try @specimen_id(label)
+    if name.is_empty() { continue }
+
+    taxon_id = try id_of(@taxa, name, taxon => taxon.name)
+    before = @specimens[id].taxon_id
+    if before != taxon_id {
+      if named.has(id) or (before is not none and not may_replace) { return none }
+      if before is none { identified += 1 } else { replaced += 1 }
+      @specimens[id] = Specimen { ..@specimens[id], taxon_id, identified_by: account_id }
+    }
+
+    named.add(id)
+  }
+
+  [identified, replaced]
+}
+
 // ## The reports
 // Returns the ids of each unit's beds, from the bottom up.
 pub fn Quarry.units(self, merges: [Merge]) -> List<List<Int>> {
