@@ -52,7 +52,55 @@ table Fault          | column: Column | reason: Str {
   bed_splits_pair    | :bed           | "An earlier row puts this specimen's other half in another bed."
 }
 
+spec fn Facts.includes(self, earlier: Facts) -> Bool {
+  every slab, bed in earlier.bed_of { @bed_of.get(slab) == bed }
+    and every slab, volume in earlier.volume_of { @volume_of.get(slab) == volume }
+    and every specimen, slab in earlier.slab_of { @slab_of.get(specimen) == slab }
+    and every half, other in earlier.other_half_of { @other_half_of.get(half) == other }
+}
+
+spec fn Facts.bears_out(self, entry: Entry) -> Bool {
+  entry.slab is some(slab)
+    and entry.bed_id is some(bed)
+    and @bed_of.get(slab.key) == bed
+    and entry.volume_cm3 is some(volume)
+    and @volume_of.get(slab.key) == volume
+    and (if entry.specimen is some(specimen) { @slab_of.get(specimen.key) == slab.key })
+    and (if entry.other_half is some(other) {
+      entry.specimen is some(half) and @other_half_of.get(half.key) == other.key
+    })
+}
+
+spec fn Plan.only_adds_to(self, logged: Facts) -> Bool {
+  @facts.includes(logged)
+    and every slab, _ in @new_slabs { not logged.bed_of.has(slab) }
+    and every specimen, _ in @new_specimens { not logged.slab_of.has(specimen) }
+    and every pair in @new_pairs {
+      not logged.other_half_of.has(pair.0) and not logged.other_half_of.has(pair.1)
+    }
+}
+
 pub fn plan(entries: [Entry], logged: Facts) -> Plan {
+  // Nothing that's logged is corrected, logged again or given a second other half.
+  claim result.only_adds_to(logged)
+
+  // A sheet is taken only if each row agrees with the records, and with every other row.
+  claim if result.problems.is_empty() {
+    every entry in entries { result.facts.bears_out(entry) }
+  }
+
+  // No row's rock or fossil is left out.
+  claim if result.problems.is_empty() {
+    every entry in entries {
+      (if entry.slab is some(slab) {
+        logged.bed_of.has(slab.key) or result.new_slabs.has(slab.key)
+      })
+        and (if entry.specimen is some(half) {
+          logged.slab_of.has(half.key) or result.new_specimens.has(half.key)
+        })
+    }
+  }
+
   in_sheet = Set.of(entries.filter_map(entry => entry.specimen?.key))
   var planned = Plan { facts: logged }
   for entry in entries {

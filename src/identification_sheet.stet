@@ -19,10 +19,48 @@ table Fault        | column: Column | reason: Str {
   would_replace    | :taxon         | "This specimen has another taxon. To change it, add replace=true."
 }
 
+spec fn asks_for(entries: [Entry], specimen: Int, taxon: Int) -> Bool {
+  any entry in entries {
+    entry.specimen is :id(named)
+      and named == specimen
+      and entry.taxon is :id(given)
+      and given == taxon
+  }
+}
+
 // `taxon_of` has the taxon of each specimen that's already identified.
 pub fn plan(entries: [Entry], taxon_of: Map<Int, Int>, may_replace: Bool) -> Plan {
+  // Each change is one that a row asks for, and none repeats what the specimen already has.
+  claim every specimen, taxon in result.changes {
+    asks_for(entries, specimen, taxon) and taxon_of.get(specimen) != taxon
+  }
+
+  // A sheet that's taken leaves each specimen as its rows say, so a second one has nothing to
+  // change.
+  claim if result.problems.is_empty() {
+    every entry in entries {
+      entry.specimen is :id(specimen)
+        and (entry.taxon is :empty
+          or (entry.taxon is :id(taxon)
+            and (result.changes.get(specimen) else taxon_of.get(specimen)) == taxon))
+    }
+  }
+
+  // No colleague's identification is undone without asking.
+  claim if result.problems.is_empty() and not may_replace {
+    every specimen, _ in result.changes { not taxon_of.has(specimen) }
+  }
+
   var given = Map<Int, Int>(), problems = List<Problem>()
-  for entry in entries {
+  for at, entry in entries {
+    invariant if problems.is_empty() {
+      every done in entries[..at] {
+        if done.specimen is :id(specimen) and done.taxon is :id(taxon) {
+          given.get(specimen) == taxon
+        }
+      }
+    }
+
     if entry.is_ragged {
       problems.push(spreadsheet.ragged(entry.row))
     } else if give(edit given, entry, taxon_of, may_replace) is some(fault) {
