@@ -180,8 +180,9 @@ fn Facts.bed_of_specimen(self, specimen: NameKey) -> Int? {
 // Only the first spelling is kept, so only that one has to be valid.
 fn add_label(edit spellings: Map<NameKey, Text>, label: Label) -> Bool {
   if spellings.has(label.key) { return true }
+  if not is_name(label.spelling) { return false }
   spellings[label.key] = label.spelling
-  is_name(label.spelling)
+  true
 }
 
 // The first value that's given for a key stands. Returns whether this one agrees with it.

@@ -163,6 +163,7 @@ test "each fault is put down to its own row and column" {
       ("A,N,1,x,y|B,M,1,y,x", "3 other_half"),
       ("A,N,1,x,y|B,M,1,y,|A,N,1,x,", "3 bed"),
       // A bad row neither hides a later one, nor spoils one that refers to it.
+      ("A,{"N".repeat(101)},1,,|".repeat(2), "2 slab, 3 slab"),
       ("Z,N,1,x,|A,N,2,,|A,M,1,x,", "2 bed, 3 volume_cm3, 4 slab"),
       ("A,N,1,x,y|Z,M,1,y,|A,N,1,v,w|A,N,1,w", "3 bed, 5 null"),
     ]
