@@ -71,6 +71,32 @@ accounts, and each write takes a role. A `?` marks what may be left out.
 - A write that's sent again within a day, with the same `Idempotency-Key` header, is done only once.
   The exception is asking for a token, which replaces the last one each time.
 
+## Sheets
+A season's work can be sent as a spreadsheet saves it: CSV in UTF-8, of up to 10,000 rows and
+2,000,000 bytes. A larger sheet gets 413. Row 1 names exactly its columns, in any order. Spaces at a
+cell's ends and empty rows are ignored, and a name or label refers to the record that reads the same.
+
+    api /sheets/field --data-binary @season.csv
+
+| Who | Route | Columns | Reply |
+|-|-|-|-|
+| Collector | `POST /sheets/field` | `bed`, `slab`, `volume_cm3`, `specimen`, `other_half` | `slabs_added`, `specimens_added`, `pairs_added` |
+| Specialist | `POST /sheets/identifications` | `specimen`, `taxon` | `identified`, `replaced` |
+
+- **A field sheet** adds, and never corrects. Each row gives an existing bed, a slab and its whole
+  volume. Leave `specimen` empty for a barren slab. `other_half` may name a specimen that's logged or
+  anywhere in the sheet. Repeating what's logged changes nothing, and contradicting it is a problem.
+- **Identifications** name specimens and taxa that exist. An empty `taxon` changes nothing. Changing
+  an existing one is a problem unless you add `?replace=true`, the only parameter that a sheet takes.
+- **A sheet is taken whole or not at all.** One with problems gets 400, with `code` as `bad_sheet`.
+  `problems` lists the first 100 bad rows, each with its `row` as the spreadsheet numbers it, a
+  `column` or null, and an `error`. A bad header, or text that can't be read, is listed alone.
+
+A full field sheet took 1 to 4 seconds and full identifications under 1, with no specimens or 2
+million. A sheet that keeps clashing with other writes holds them back while it runs, for 10 seconds
+at most. If it still can't get through, it gets 503, and it's safe to send again. A large one also
+refreshes Postgres's statistics, so the server's database role has to own its tables.
+
 ## Reports
 A *unit* is a bed, or a merge if you add `scheme_id` to the query. Units are listed from the bottom up.
 
@@ -129,6 +155,14 @@ Proved, for every call that returns:
 These proofs begin with the records that src/census hands over, and end with a report's rows. They
 don't rule out a panic, or cover the handlers' few lines that join the two.
 
+Proved of the plan that's made for a sheet, from its rows and the records that were found for them:
+- A field sheet doesn't add a slab or a specimen that's logged, or pair a half that's logged as paired.
+- If it's taken, each row's slab and specimen is logged or added, and no row gives a bed, volume, slab
+  or other half that differs from what the records or another row give for that slab or specimen.
+- A sheet of identifications makes only changes that a row asks for, and none to a specimen that has
+  that taxon already. If it's taken, each specimen ends with the taxon that its rows give, and without
+  `replace=true` no existing taxon changes.
+
 Checked at run time, on every write:
 - By the database: halves are paired one to one and share a bed, beds don't overlap, a scheme's
   merges run upward and don't overlap, no group contains itself, and names are unique.
@@ -141,13 +175,16 @@ Only tested:
   replies. Runs of random writes are compared with a plain model: which are accepted, the records
   that they leave, which halves conflict, and abundance, diversity and turnover's counts under each
   scheme.
+- Reading a sheet, finding its records and saving its plan, that a good sheet is taken, and which rows
+  are listed as bad. Random sheets are each sent twice, and compared with the plain model.
+- That a sheet is taken whole or not at all in a race, and that full ones get through in time.
 - All three reports on 200,000 specimens, against exact arithmetic, or for `by_chance` a sum in
   floats. That script needs `psql`.
 - That the two formulas are the means over all possible samples and deals, by trying every one on
   small beds, and that the order of the records doesn't change turnover's figures.
 - That abundance lists the commonest taxa first, and none that weren't found.
 - That dissimilarity is what the best matching leaves over when some names are vague.
-- Which spellings of a name count as the same one.
+- Which spellings of a name count as the same one, and finding a record by its label.
 - That every report and list takes just its own parameters.
 - That each route asks for the right role, and that a member can't learn another's roles.
 - Tokens, retries, requests that race, and that random requests get no 500.
@@ -155,3 +192,6 @@ Only tested:
 The sums are in src/taxonomy, community, section, rarefaction, ranking, chance and turnover, which
 use no database. src/census reads their input, src/database has the tables, and src/access says who
 may write to each.
+
+src/spreadsheet reads a sheet, src/lookup finds what it refers to, src/field_sheet and
+identification_sheet make its plan, and src/sheets saves that.
