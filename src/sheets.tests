@@ -329,6 +329,8 @@ test "a sheet can't undo an identification that's made as it arrives" {
 test "a sheet whose reply is lost can be sent again" {
   with_quarry(team => {
     retrying = team.ann.with_header("idempotency-key", "k")
+    expect log(retrying, ["Z,W1,1,,"]) == "2 bed"
+
     sheet = "{field_header}\n{season.join("\n")}"
     _ = simulate(only: [:lost_reply], () => retrying.post("/sheets/field", sheet, :text))
     expect send_field(retrying, sheet) == "4, 4, 1" and send_field(team.ann, sheet) == "0, 0, 0"
