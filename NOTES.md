@@ -1,9 +1,10 @@
 # Notes
 
 ## Open questions about the spec
-- Which row is bad when one names an other half that a later row puts in another bed? They're taken
-  as two rows that disagree, so it's the later one: at `other_half` if it names the pair too, and
-  otherwise at `bed`.
+- Should a collector who isn't a specialist be able to name fossils on a field sheet? The ticket for
+  the `taxon` column has the sender identify them, and says nothing of roles. That would break rules
+  7 and 14, so they're kept: such a sheet gets 403. For now, give the specialist role to those who
+  name fossils on sight, though it also lets them revise any identification and edit the taxa.
 
 ## Rules that must always hold
 1. The two halves of a fossil count as one specimen, and no half belongs to two fossils.
@@ -23,7 +24,7 @@
     show no change, even if one's names are vaguer.
 11. In every report, a unit's identified and unidentified specimens add up to its specimens in the
     abundance report, with two halves counted once.
-12. A sheet is taken whole or not at all, even when other writes race with it.
+12. A sheet is taken whole or not at all, with its names, even when other writes race with it.
 13. Sending the same sheet twice running changes nothing the second time, so no rock or fossil is
     counted twice.
 14. A sheet leaves only records that its sender could have made one request at a time.
@@ -75,3 +76,9 @@
 - A row is compared with what's logged, or else with the first row that gave that fact. So of rows
   that give a slab 100, 200 and 100 cm³, only the second is bad. A bad row's other cells still count:
   later rows have to agree with them, and any row may name its specimen as an other half.
+- Where a row names an other half that a later row puts in another bed, the later row is the bad one:
+  at `other_half` if it names the pair too, and otherwise at `bed`.
+- A field sheet's `taxon` identifies the row's own specimen, new or logged, and never its other half.
+  A row is listed at `taxon` only if it's bad in no other column.
+- A field sheet takes the specialist role too only if it has no problems and would give a specimen a
+  taxon. So any collector may send empty `taxon` cells, or ones that repeat what's recorded.
