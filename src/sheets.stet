@@ -31,7 +31,7 @@ data Logged is Json { slabs_added: Int, specimens_added: Int, pairs_added: Int }
 const many_records = 50
 
 fn log_sheet(collector: Collector, edit tx: Tx, _: Only<NoParameters>, body: http.Body) -> Logged {
-  rows = spreadsheet.read(body.bytes, field_sheet.Column.all.map(column => column.name))
+  rows = spreadsheet.read(body.bytes, field_sheet.Column.all.map(column => column.name)).rows
   use_indexes(edit tx)
   bed_names = Spellings.read(edit tx, rows.map(row => cell(row, :bed)))
   slab_labels = Spellings.read(edit tx, rows.map(row => cell(row, :slab)))
@@ -154,7 +154,8 @@ fn identify_sheet(
   revising: Revising,
   body: http.Body,
 ) -> Identified {
-  rows = spreadsheet.read(body.bytes, identification_sheet.Column.all.map(column => column.name))
+  rows =
+    spreadsheet.read(body.bytes, identification_sheet.Column.all.map(column => column.name)).rows
   use_indexes(edit tx)
   labels = Spellings.read(edit tx, rows.map(row => row.cells[0]))
   names = Spellings.read(edit tx, rows.map(row => row.cells[1]))

@@ -49,8 +49,11 @@ pub fn ragged(row: Int) -> Problem {
   Problem { row, column: none, error: "This row doesn't have one cell for each column." }
 }
 
-// Returns the rows below the header that have something in them.
-pub fn read(bytes: [u8], columns: [Text]) -> List<Row> {
+// `rows` has those below the header that have something in them.
+pub data Sheet { header: List<Text>, rows: List<Row> }
+
+// The header may leave out those of `columns` that are `optional`, and their cells are then empty.
+pub fn read(bytes: [u8], columns: [Text], optional: [Text] = []) -> Sheet {
   is_utf8 = bytes.utf8() is not none
   text = csv.repair(bytes.utf8_lossy().trim_prefix("\u{feff}"), ',', csv.Leniency {
     trim_around_quotes: true,
@@ -58,7 +61,8 @@ pub fn read(bytes: [u8], columns: [Text]) -> List<Row> {
 
   var reader = csv.reader_with_blank_lines(text, ',')
   header: List<Text> = if next_row(edit reader, 1, is_utf8) { reader.row.map(trimmed) } else { [] }
-  places = places_of(columns, header)
+  check_header(header, columns.filter(column => header.has(column) or not optional.has(column)))
+  places = columns.map(column => header.find(column))
 
   var rows = List<Row>(), number = 1
   while next_row(edit reader, number + 1, is_utf8) {
@@ -68,11 +72,11 @@ pub fn read(bytes: [u8], columns: [Text]) -> List<Row> {
       fail error.new(413, "A sheet can have at most 10,000 rows.", code: "too_many_rows")
     }
 
-    cells = places.map(place => trimmed(reader.row.get(place) else ""))
+    cells = places.map(place => trimmed(reader.row.get(place else return "") else ""))
     rows.push(Row { number, cells, is_ragged: reader.row.size != header.size })
   }
 
-  rows
+  Sheet { header, rows }
 }
 
 fn trimmed(cell: Str) -> Text { unicode.trim(cell) }
@@ -87,17 +91,14 @@ fn next_row(edit reader: csv.Reader, number: Int, is_utf8: Bool) -> Bool {
   has_row
 }
 
-fn places_of(columns: [Text], header: [Text]) -> List<Int> {
+fn check_header(header: [Text], columns: [Text]) {
   for place, name in header {
     if not columns.has(name) or header[..place].has(name) { fail bad_header(name, columns) }
   }
 
-  var places = List<Int>()
   for column in columns {
-    places.push(header.find(column) else fail bad_header(column, columns))
+    if not header.has(column) { fail bad_header(column, columns) }
   }
-
-  places
 }
 
 fn bad_header(name: Str, columns: [Text]) -> error.Error {

@@ -1,10 +1,10 @@
-fn rows_in(sheet: Str) -> List<Text> {
-  read(sheet, ["a", "b"])
+fn rows_in(sheet: Str, optional: [Text] = []) -> List<Text> {
+  read(sheet, ["a", "b"], optional).rows
     .map(row => "{row.number}:{if row.is_ragged { "ragged" } else { row.cells.join("|") }}")
 }
 
-fn problem_in(sheet: [u8]) -> Text {
-  _ = read(sheet, ["a", "b"]) catch e {
+fn problem_in(sheet: [u8], optional: [Text] = []) -> Text {
+  _ = read(sheet, ["a", "b"], optional) catch e {
     [problem] = json.decode<BadSheet>(e.attachments()[0].1).problems else panic("it has one")
     return "{problem.row}:{problem.column else "null"}"
   }
@@ -35,6 +35,13 @@ test "row 1 names exactly the sheet's columns" {
   expect problem_in("a,b,c") == "1:c"
   expect problem_in("A,b") == "1:A"
   expect problem_in(each("\na,b", "a,b,")) == "1:null"
+}
+
+test "an optional column may be anywhere, or left out" {
+  expect rows_in(each("a,b\n1,2", "b,a\n2,1"), optional: ["a"]) == ["2:1|2"]
+  expect rows_in("b\n2\n2,1", optional: ["a"]) == ["2:|2", "3:ragged"]
+  expect problem_in("a", optional: ["a"]) == "1:b"
+  expect problem_in("a,b,a", optional: ["a"]) == "1:a"
 }
 
 test "text that can't be read is a problem in the row that has it" {
