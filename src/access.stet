@@ -44,23 +44,24 @@ pub Role is Row
 
 data Member is Row { id: Int, roles: List<Role> }
 
-// Returns the caller's account id, or refuses them. Roles are read in the request's own
-// transaction, so one that's taken away stops working at once.
-fn require_role(edit tx: Tx, caller: SignedIn<Text>, role: Role) -> Int {
+// Returns the caller's account, or refuses them. Roles are read in the request's own transaction,
+// so one that's taken away stops working at once.
+fn require_role(edit tx: Tx, caller: SignedIn<Text>, role: Role) -> Member {
   if caller.id != admin_id {
     member = tx.one<Member>("select id, roles from {Accounts.readable(caller.owner())}")
-    if member is some(found) and found.roles.has(role) { return found.id }
+    if member is some(found) and found.roles.has(role) { return found }
   }
 
   fail error.forbidden("Your account doesn't have the role that this takes.", code: "needs_role")
 }
 
-pub check Collector { pub account_id: Int }
+pub check Collector { pub account_id: Int, is_specialist: Bool = false }
 
 pub Collector is verbs.Caller<Text> {
   checks = ["collector"]
   fn admit(take by: SignedIn<Text>, _: (), edit tx: Tx) -> Collector {
-    Collector { account_id: require_role(edit tx, by, :collector) }
+    member = require_role(edit tx, by, :collector)
+    Collector { account_id: member.id, is_specialist: member.roles.has(:specialist) }
   }
 }
 
@@ -69,8 +70,17 @@ pub check Specialist { pub account_id: Int }
 pub Specialist is verbs.Caller<Text> {
   checks = ["specialist"]
   fn admit(take by: SignedIn<Text>, _: (), edit tx: Tx) -> Specialist {
-    Specialist { account_id: require_role(edit tx, by, :specialist) }
+    Specialist { account_id: require_role(edit tx, by, :specialist).id }
   }
+}
+
+// For a request that does the work of both roles.
+pub fn Collector.as_specialist(self) -> Specialist {
+  if not @is_specialist {
+    fail error.forbidden("Only a specialist can give a specimen a taxon.", code: "needs_role")
+  }
+
+  Specialist { account_id: @account_id }
 }
 
 pub check Researcher { pub account_id: Int }
@@ -78,7 +88,7 @@ pub check Researcher { pub account_id: Int }
 pub Researcher is verbs.Caller<Text> {
   checks = ["researcher"]
   fn admit(take by: SignedIn<Text>, _: (), edit tx: Tx) -> Researcher {
-    Researcher { account_id: require_role(edit tx, by, :researcher) }
+    Researcher { account_id: require_role(edit tx, by, :researcher).id }
   }
 }
 

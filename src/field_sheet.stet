@@ -2,9 +2,9 @@
 // database, and knows each slab and specimen by its label's key.
 import ./fields { Label, NameKey, is_name }
 import ./slabs { Volume }
-import ./spreadsheet { Problem }
+import ./spreadsheet { Cell, Problem }
 
-pub type Column = bed | slab | volume_cm3 | specimen | other_half
+pub type Column = bed | slab | volume_cm3 | specimen | other_half | taxon
 
 // One row. A field is none if its cell is empty, or isn't a bed or a volume.
 pub data Entry {
@@ -15,6 +15,7 @@ pub data Entry {
   volume_cm3: Volume?,
   specimen: Label?,
   other_half: Label?,
+  taxon: Cell,
 }
 
 // What's known of the slabs and specimens that a sheet refers to.
@@ -23,6 +24,7 @@ pub data Facts {
   volume_of: Map<NameKey, Int> = Map(),
   slab_of: Map<NameKey, NameKey> = Map(),
   other_half_of: Map<NameKey, NameKey> = Map(),
+  taxon_of: Map<NameKey, Int> = Map(),
 }
 
 // `facts` has what was logged and what the sheet adds. The new records are in the sheet's order,
@@ -32,6 +34,7 @@ pub data Plan {
   new_slabs: Map<NameKey, Text> = Map(),
   new_specimens: Map<NameKey, Text> = Map(),
   new_pairs: List<(NameKey, NameKey)> = [],
+  new_identifications: Map<NameKey, Int> = Map(),
   problems: List<Problem> = [],
 }
 
@@ -50,6 +53,9 @@ table Fault          | column: Column | reason: Str {
   second_half        | :other_half    | "One of those specimens already has another half."
   half_in_other_bed  | :other_half    | "The two halves of a fossil have to be in the same bed."
   bed_splits_pair    | :bed           | "An earlier row puts this specimen's other half in another bed."
+  unknown_taxon      | :taxon         | "No taxon has that name."
+  taxon_of_nothing   | :taxon         | "A taxon needs a specimen in its row."
+  second_taxon       | :taxon         | "This specimen already has a different taxon."
 }
 
 spec fn Facts.includes(self, earlier: Facts) -> Bool {
@@ -113,7 +119,8 @@ pub fn plan(entries: [Entry], logged: Facts) -> Plan {
     slab_fault = planned.add_slab(entry, logged)
     specimen_fault = planned.add_specimen(entry, logged)
     pair_fault = planned.add_pair(entry, in_sheet)
-    if (slab_fault else specimen_fault else pair_fault) is some(fault) {
+    taxon_fault = planned.identify(entry)
+    if (slab_fault else specimen_fault else pair_fault else taxon_fault) is some(fault) {
       planned.problems.push(Problem {
         row: entry.row,
         column: fault.column.name,
@@ -165,6 +172,18 @@ fn Plan.add_pair(edit self, entry: Entry, in_sheet: Set<NameKey>) -> Fault? {
   halves[other] = half
   @new_pairs.push((half, other))
   none
+}
+
+fn Plan.identify(edit self, entry: Entry) -> Fault? {
+  taxon = match entry.taxon {
+    :empty => return none
+    :unknown => return :unknown_taxon
+    :id(id) => id
+  }
+
+  specimen = entry.specimen?.key else return :taxon_of_nothing
+  if not @facts.taxon_of.has(specimen) { @new_identifications[specimen] = taxon }
+  if settle(edit @facts.taxon_of, specimen, taxon) { none } else { :second_taxon }
 }
 
 fn Facts.are_in_two_beds(self, half: NameKey, other: NameKey) -> Bool {

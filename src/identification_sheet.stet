@@ -1,11 +1,8 @@
 // Decides which identifications a sheet changes, and which of its rows are bad. It uses no
 // database.
-import ./spreadsheet { Problem }
+import ./spreadsheet { Cell, Problem }
 
 pub type Column = specimen | taxon
-
-// What a cell refers to.
-pub type Cell = empty | unknown | id(Int)
 
 pub data Entry { row: Int, is_ragged: Bool, specimen: Cell, taxon: Cell }
 

@@ -8,10 +8,10 @@ import server/verbs { Verbs }
 import ./access { Collector, Specialist }
 import ./field_sheet { Facts }
 import ./fields { NameKey, NoParameters, Only }
-import ./identification_sheet { Cell }
+import ./identification_sheet
 import ./lookup { LoggedSlab, LoggedSpecimen, Spellings }
 import ./slabs { Volume }
-import ./spreadsheet
+import ./spreadsheet { Cell }
 
 pub fn add_routes(edit router: http.Router<Text>) {
   router.with(http.Options { max_body: spreadsheet.max_bytes }, large => {
@@ -23,7 +23,8 @@ pub fn add_routes(edit router: http.Router<Text>) {
 }
 
 // ## Field sheets
-data Logged is Json { slabs_added: Int, specimens_added: Int, pairs_added: Int }
+// `identified` is left out unless the sheet has a taxon column.
+data Logged is Json { slabs_added: Int, specimens_added: Int, pairs_added: Int, identified: Int? }
 
 // At the commit, the database checks its rules on each new record, by plans that suit its
 // statistics. If those are from when the quarry had a slab or two, that takes minutes. It takes a
@@ -31,13 +32,16 @@ data Logged is Json { slabs_added: Int, specimens_added: Int, pairs_added: Int }
 const many_records = 50
 
 fn log_sheet(collector: Collector, edit tx: Tx, _: Only<NoParameters>, body: http.Body) -> Logged {
-  rows = spreadsheet.read(body.bytes, field_sheet.Column.all.map(column => column.name)).rows
+  columns: List<Text> = field_sheet.Column.all.map(column => column.name)
+  spreadsheet.Sheet { header, rows } = spreadsheet.read(body.bytes, columns, optional: ["taxon"])
   use_indexes(edit tx)
   bed_names = Spellings.read(edit tx, rows.map(row => cell(row, :bed)))
   slab_labels = Spellings.read(edit tx, rows.map(row => cell(row, :slab)))
   labels =
     Spellings.read(edit tx, rows.flat_map(row => [cell(row, :specimen), cell(row, :other_half)]))
+  taxon_names = Spellings.read(edit tx, rows.map(row => cell(row, :taxon)))
   bed_ids = lookup.bed_ids(edit tx, bed_names)
+  taxon_ids = lookup.taxon_ids(edit tx, taxon_names)
   entries = rows.map(row => field_sheet.Entry {
     row: row.number,
     is_ragged: row.is_ragged,
@@ -46,12 +50,16 @@ fn log_sheet(collector: Collector, edit tx: Tx, _: Only<NoParameters>, body: htt
     volume_cm3: parse_volume(cell(row, :volume_cm3)),
     specimen: labels.label(cell(row, :specimen)),
     other_half: labels.label(cell(row, :other_half)),
+    taxon: referent(taxon_names.label(cell(row, :taxon)), taxon_ids),
   })
 
   logged_slabs = lookup.slabs(edit tx, slab_labels)
   specimens = lookup.specimens(edit tx, labels)
   plan = field_sheet.plan(entries, facts_of(logged_slabs, specimens))
   if not plan.problems.is_empty() { fail spreadsheet.refusal(plan.problems) }
+
+  // Any collector may repeat an identification, but it takes a specialist to make one.
+  identifier = if plan.new_identifications.is_empty() { none } else { collector.as_specialist() }
 
   var slab_ids = Map.of(logged_slabs, slab => (slab.key, slab.id))
   var specimen_ids = Map.of(specimens, specimen => (specimen.key, specimen.id))
@@ -68,10 +76,16 @@ fn log_sheet(collector: Collector, edit tx: Tx, _: Only<NoParameters>, body: htt
     tx.execute("analyze slab (id, bed_id), specimen (id, slab_id, other_half_id)")
   }
 
+  if identifier is some(specialist) {
+    named = plan.new_identifications.map((key, taxon_id) => (specimen_ids[key], taxon_id))
+    set_taxa(specialist, edit tx, Map.of_pairs(named))
+  }
+
   Logged {
     slabs_added: plan.new_slabs.size,
     specimens_added: plan.new_specimens.size,
     pairs_added: plan.new_pairs.size,
+    identified: if header.has("taxon") { plan.new_identifications.size } else { none },
   }
 }
 
@@ -89,6 +103,7 @@ fn facts_of(logged_slabs: [LoggedSlab], specimens: [LoggedSpecimen]) -> Facts {
   for specimen in specimens {
     facts.slab_of[specimen.key] = specimen.slab_key
     facts.bed_of[specimen.slab_key] = specimen.bed_id
+    if specimen.taxon_id is some(taxon_id) { facts.taxon_of[specimen.key] = taxon_id }
     if specimen.other_half_key is some(other) {
       facts.other_half_of[specimen.key] = other
       facts.other_half_of[other] = specimen.key
@@ -175,21 +190,25 @@ fn identify_sheet(
   plan = identification_sheet.plan(entries, taxon_of, revising.replace)
   if not plan.problems.is_empty() { fail spreadsheet.refusal(plan.problems) }
 
-  tx.execute("""
-    update {access.specimens_to_identify(specialist)}
-    set taxon_id = {by_specimen(plan.changes)}, identified_by = {specialist.account_id}
-    where id = any({plan.changes.keys()})
-    """)
+  set_taxa(specialist, edit tx, plan.changes)
   replaced = plan.changes.count((id, _) => taxon_of.has(id))
   Identified { identified: plan.changes.size - replaced, replaced }
 }
 
+// ## Both sheets
 fn referent(label: fields.Label?, ids: Map<NameKey, Int>) -> Cell {
   key = label?.key else return :empty
   :id(ids.get(key) else return :unknown)
 }
 
-// ## Both sheets
+fn set_taxa(specialist: Specialist, edit tx: Tx, taxon_of: Map<Int, Int>) {
+  tx.execute("""
+    update {access.specimens_to_identify(specialist)}
+    set taxon_id = {by_specimen(taxon_of)}, identified_by = {specialist.account_id}
+    where id = any({taxon_of.keys()})
+    """)
+}
+
 // Lookups, foreign keys and rules each run once for a row, so a plan that scans a table would do
 // that 10,000 times. This rules out such plans, including those kept from when the table was small.
 fn use_indexes(edit tx: Tx) {

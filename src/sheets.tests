@@ -4,7 +4,7 @@ import tasks
 import server/scenarios { Reply, TestClient, anonymous }
 import server/test_db
 import ./helpers {
-  add_member, created, post_bed, post_slab, post_specimen, post_taxon, put_identification,
+  add_member, admin, created, post_bed, post_slab, post_specimen, post_taxon, put_identification,
   put_other_half, test_keys, with_server,
 }
 import ./spreadsheet { Problem }
@@ -12,8 +12,8 @@ import ./spreadsheet { Problem }
 with scenarios
 with Keys, keys.KeyChecks = test_keys()
 
-// Two collectors and two specialists, whose accounts are numbered from 1.
-data Team { ann: TestClient, bo: TestClient, sam: TestClient, tess: TestClient }
+// Two collectors, two specialists and a lead with every role, whose accounts are numbered from 1.
+data Team { ann: TestClient, bo: TestClient, sam: TestClient, tess: TestClient, lead: TestClient }
 
 fn with_quarry(scene: fn(Team)) {
   with_server(() => {
@@ -23,7 +23,7 @@ fn with_quarry(scene: fn(Team)) {
     phylum = created(post_taxon(sam, "Arthropoda", :phylum))
     for name in ["Marrella", "Canadaspis"] { _ = created(post_taxon(sam, name, :species, phylum)) }
     _ = created(post_taxon(sam, "Ottoia", :species))
-    scene(Team { ann, bo, sam, tess })
+    scene(Team { ann, bo, sam, tess, lead: add_member("lead") })
   })
 }
 
@@ -135,7 +135,7 @@ test "a field sheet needs its own header, a collector and no parameters" {
     expect send_field(team.ann, field_header) == "0, 0, 0"
     expect send_field(team.ann, "") == "1 bed"
     expect send_field(team.ann, "bed,slab,volume_cm3,specimen") == "1 other_half"
-    expect send_field(team.ann, "{field_header},taxon") == "1 taxon"
+    expect send_field(team.ann, "{field_header},notes") == "1 notes"
     expect log(team.sam, season) == "status 403" and log(anonymous(), season) == "status 401"
 
     reply = team.ann.post("/sheets/field?replace=true", field_header, :text)
@@ -242,6 +242,127 @@ test "identifications need a specialist, and take only replace" {
   })
 }
 
+// ## A field sheet's taxon column
+fn send_named(client: TestClient, sheet: Str) -> Text {
+  outcome(client.post("/sheets/field", sheet, :text), [
+    "slabs_added", "specimens_added", "pairs_added", "identified",
+  ])
+}
+
+fn log_named(client: TestClient, rows: [Text]) -> Text {
+  send_named(client, "{field_header},taxon\n{rows.join("\n")}")
+}
+
+const named_season: List<Text> = [
+  "A,W1,20000,1a,1b,Marrella", "A,W1,20000,2,,ottoia", "A,W2,10000,1b,,Arthropoda", "A,W3,20000,,,",
+  "B,W4,5000,3,,",
+]
+
+test "a field sheet identifies the specimens that it logs" {
+  with_quarry(team => {
+    expect log_named(team.lead, named_season) == "4, 4, 1, 3"
+    expect identifications(team.lead) == ["2 5", "4 5", "1 5", "null null"]
+    diversity = team.lead.get("/reports/diversity?sample_size=2")
+    expect listed(diversity, "units", ["identified", "unidentified", "expected_species", "rank"])
+      == ["2 0 2.0000 1", "0 1 null null"]
+  })
+}
+
+test "a field sheet identifies a logged specimen, and leaves the rest as they were" {
+  with_quarry(team => {
+    _ = log_named(team.lead, named_season)
+    before = records()
+    expect log_named(team.lead, named_season) == "0, 0, 0, 0"
+    expect log_named(add_member("deputy"), named_season) == "0, 0, 0, 0" and records() == before
+
+    rows: List<Text> = ["B,W4,5000,3,,Canadaspis", "B,W4,5000,3,,CANADASPIS", "A,W1,20000,2,,"]
+    expect log_named(team.lead, rows) == "0, 0, 0, 1"
+    expect identifications(team.lead) == ["2 5", "4 5", "1 5", "3 5"]
+  })
+}
+
+test "a field sheet with bad names lists them all, and logs nothing" {
+  with_quarry(team => {
+    _ = log_named(team.lead, named_season)
+    before = records()
+    rows: List<Text> = [
+      "A,W5,100,5,,Marrella", "A,W5,100,6,,Otoia", "A,W5,100,5,,Canadaspis",
+      "A,W1,20000,2,,Marrella", "A,W6,100,,,Ottoia", "Z,W7,100,7,,Otoia",
+    ]
+    for sender in [team.lead, team.ann] {
+      expect log_named(sender, rows) == "3 taxon, 4 taxon, 5 taxon, 6 taxon, 7 bed"
+    }
+
+    expect records() == before
+  })
+}
+
+test "a bad name is put down to its own row, unless that has another fault" {
+  with_quarry(team => {
+    _ = log_named(team.lead, named_season)
+    cases: List<(Text, Text)> = [
+      ("A,N,1,x,,\0|A,N,1,x,,{"y".repeat(1001)}|A,N,1,x,,Ottoia", "2 taxon, 3 taxon"),
+      (
+        "A,N,1,2,,Marrella|A,N,0,,,Ottoia|A,N,1,x  x,,Otoia|A,N,1,,2,Ottoia|A,N,1,x,Otoia",
+        "2 slab, 3 volume_cm3, 4 specimen, 5 other_half, 6 null",
+      ),
+      // A row is compared with the record, or else with the first row that gave a taxon.
+      ("A,W1,20000,2,,Marrella|A,W1,20000,2,,Ottoia|A,W1,20000,2,,Marrella", "2 taxon, 4 taxon"),
+      ("A,N,1,x,,Ottoia|A,N,1,x,,Marrella|A,N,1,x,,Ottoia", "3 taxon"),
+      ("Z,N,1,x,,Ottoia|A,N,1,x,,Marrella", "2 bed, 3 taxon"),
+      // A broader or a narrower name is a different one too.
+      ("A,W1,20000,1a,,Arthropoda|A,W2,10000,1b,,Marrella", "2 taxon, 3 taxon"),
+    ]
+    for (rows, problems) in cases {
+      expect log_named(team.lead, [rows.replace("|", "\n")]) == problems
+    }
+  })
+}
+
+test "a row's taxon says nothing of its other half" {
+  with_quarry(team => {
+    expect log_named(team.lead, ["A,W1,100,1a,1b,Marrella", "A,W1,100,1b,,"]) == "1, 2, 1, 1"
+    expect identifications(team.lead) == ["2 5", "null null"]
+    expect team.lead.get("/specimens/2").int_at("counted_as") == 2
+
+    expect log_named(team.lead, ["A,W1,100,1b,,Canadaspis"]) == "0, 0, 0, 1"
+    expect team.lead.get("/specimens/2").int_at("counted_as") == 1
+    expect labels_at(team.lead, "/specimens?conflict=true") == `"1a" "1b"`
+  })
+}
+
+test "the taxon column may be anywhere, and only a sheet that has it is told what it identified" {
+  with_quarry(team => {
+    expect send_named(team.lead, "taxon,{field_header}") == "0, 0, 0, 0"
+    expect send_named(team.lead, "taxon,{field_header}\nOttoia,A,W1,100,1,") == "1, 1, 0, 1"
+    expect team.lead.post("/sheets/field", field_header, :text).body
+      == `{"slabs_added":0,"specimens_added":0,"pairs_added":0}`
+    expect send_named(team.lead, "taxon,{field_header},taxon") == "1 taxon"
+    expect send_named(team.lead, "notes,{field_header}") == "1 notes"
+
+    reply = team.lead.post("/sheets/field?replace=true", "taxon,{field_header}", :text)
+    expect reply.status() == 400 and reply.text_at("field") == "replace"
+  })
+}
+
+test "a field sheet that would identify a specimen needs both roles" {
+  with_quarry(team => {
+    empty = records()
+    for sender in [team.ann, team.sam] {
+      expect log_named(sender, named_season) == "status 403" and records() == empty
+    }
+
+    _ = log_named(team.lead, named_season)
+    expect log_named(team.ann, named_season + ["B,W5,100,4,,"]) == "1, 1, 0, 0"
+    expect identifications(team.ann) == ["2 5", "4 5", "1 5", "null null", "null null"]
+
+    before = records()
+    expect admin().put("/accounts/5/roles", `{"roles":["collector","researcher"]}`).status() == 200
+    reply = team.lead.post("/sheets/field", "{field_header},taxon\nB,W4,5000,3,,Ottoia", :text)
+    expect reply.status() == 403 and reply.text_at("code") == "needs_role" and records() == before
+  })
+}
+
 // ## Limits
 fn full_sheet(bed: Str) -> List<Text> {
   List.filled_by(10_000, number => "{bed},S{number / 100},1000,{number},{number ^ 1}")
@@ -256,6 +377,21 @@ test "a sheet may have 10,000 rows, and its first 100 problems are listed" {
     expect log(team.ann, full_sheet("A")) == "100, 10000, 5000"
     expect abundance(team.ann)[0] == "100000 5000 50000.00"
     expect post_bed(team.ann, "x".repeat(65_536), 20, 30).status() == 413
+  })
+}
+
+test "a full field sheet is taken with all of its names, or not at all" {
+  set_time_limit(2m)
+  with_quarry(team => {
+    rows = full_sheet("A").map(row => "{row},Marrella")
+    before = records()
+    expect log_named(team.lead, rows[..9999] + [rows[9999].replace("Marrella", "Otoia")])
+      == "10001 taxon"
+    expect records() == before
+
+    expect log_named(team.lead, rows) == "100, 10000, 5000, 10000"
+    expect listed(team.lead.get("/reports/abundance"), "units.0.taxa", ["name", "specimens"])
+      == [`"Arthropoda" 5000`, `"Marrella" 5000`]
   })
 }
 

@@ -45,6 +45,9 @@ fn unreadable(row: Int, reason: Str) -> error.Error {
 // or fewer than the header, so they may be in the wrong columns.
 pub data Row { number: Int, cells: List<Text>, is_ragged: Bool }
 
+// What a cell refers to.
+pub type Cell = empty | unknown | id(Int)
+
 pub fn ragged(row: Int) -> Problem {
   Problem { row, column: none, error: "This row doesn't have one cell for each column." }
 }
