@@ -269,6 +269,7 @@ fn draw_field_rows(edit rng: Rng, quarry: Quarry) -> List<FieldRow> {
       volume_cm3: logged?.volume_cm3 else 700,
       specimen: either_case(edit rng, specimen),
       other_half: "",
+      taxon: "",
     })
   }
 
@@ -287,6 +288,23 @@ fn draw_field_rows(edit rng: Rng, quarry: Quarry) -> List<FieldRow> {
   rows
 }
 
+// Most rows repeat their specimen's taxon, or else give it the one that's common today.
+fn draw_taxa(edit rng: Rng, quarry: Quarry, edit rows: List<FieldRow>) {
+  taxa = quarry.taxa.map((_, taxon) => taxon.name)
+  common = rng.choice(taxa) else ""
+  for edit row in rows {
+    logged = quarry.specimen_id(row.specimen).map(id => quarry.specimens[id])
+    name: Text = match rng.below(25) {
+      0 => "No taxon"
+      1..=4 => rng.choice(taxa) else ""
+      5..=10 => ""
+      else => if logged?.taxon_id is some(id) { quarry.taxa[id].name } else { common }
+    }
+
+    row.taxon = either_case(edit rng, name)
+  }
+}
+
 fn counts_in(reply: Reply, names: [Str]) -> List<Int>? {
   if reply.status() == 200 { return names.map(name => reply.int_at(name)) }
   expect reply.status() == 400 and reply.text_at("code") == "bad_sheet"
@@ -294,17 +312,28 @@ fn counts_in(reply: Reply, names: [Str]) -> List<Int>? {
 }
 
 // Each sheet is sent twice running.
-fn send_field_sheet(write: Write, edit rng: Rng, edit quarry: Quarry) {
-  rows = draw_field_rows(edit rng, quarry)
-  lines = rows.map(row => "{row.bed},{row.slab},{row.volume_cm3},{row.specimen},{row.other_half}")
-  sheet = "bed,slab,volume_cm3,specimen,other_half\n{lines.join("\n")}"
-  names = ["slabs_added", "specimens_added", "pairs_added"]
+fn send_field_sheet(write: Write, edit rng: Rng, edit quarry: Quarry, has_taxa: Bool) {
+  var rows = draw_field_rows(edit rng, quarry)
+  var sheet = "bed,slab,volume_cm3,specimen,other_half"
+  var names: List<Str> = ["slabs_added", "specimens_added", "pairs_added"]
+  if has_taxa {
+    draw_taxa(edit rng, quarry, edit rows)
+    sheet += ",taxon"
+    names.push("identified")
+  }
+
+  for row in rows {
+    sheet += "\n{row.bed},{row.slab},{row.volume_cm3},{row.specimen},{row.other_half}"
+    if has_taxa { sheet += ",{row.taxon}" }
+  }
+
   first = counts_in(write.client.post("/sheets/field", sheet, :text), names)
   second = counts_in(write.client.post("/sheets/field", sheet, :text), names)
 
   after = read_quarry(write.client)
   var changed = copy quarry
-  expect first == changed.log_sheet(rows, write.account_id, after)
+  expected = changed.log_sheet(rows, write.account_id, after)
+  expect first == expected.map(counts => copy counts[..names.size])
   if first is not none { quarry = changed }
   expect after == quarry and second == first.map(counts => counts.map(_ => 0))
 }
@@ -353,7 +382,7 @@ test "the server takes the writes that the model does, and reports the same" (se
       }
 
       if step % 6 == 0 {
-        send_field_sheet(write, edit rng, edit quarry)
+        for has_taxa in [false, true] { send_field_sheet(write, edit rng, edit quarry, has_taxa) }
         send_identifications(write, edit rng, edit quarry)
       }
 

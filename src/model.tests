@@ -89,7 +89,14 @@ fn Quarry.takes_in(self, merge: Merge, bed: Bed) -> Bool {
 // ## Sheets
 // Each is done as single requests would do it, and returns none if one would be refused. Names here
 // differ only in case.
-pub data FieldRow { bed: Text, slab: Text, volume_cm3: Int, specimen: Text, other_half: Text }
+pub data FieldRow {
+  bed: Text,
+  slab: Text,
+  volume_cm3: Int,
+  specimen: Text,
+  other_half: Text,
+  taxon: Text,
+}
 
 fn id_of<T>(records: Map<Int, T>, name: Str, name_of: fn(T) -> Text) -> Int? {
   records.keys().first_where(id => name_of(records[id]).lower_ascii() == name.lower_ascii())
@@ -128,7 +135,9 @@ pub fn Quarry.log_sheet(
     pairs += 1
   }
 
-  [@slabs.size - slabs_before, @specimens.size - specimens_before, pairs]
+  names = rows.filter(row => not row.taxon.is_empty()).map(row => (row.specimen, row.taxon))
+  identified = (try @identify_sheet(names, logged_by, may_replace: false))[0]
+  [@slabs.size - slabs_before, @specimens.size - specimens_before, pairs, identified]
 }
 
 pub fn Quarry.identify_sheet(
