@@ -462,6 +462,48 @@ test "a sheet can't undo an identification that's made as it arrives" {
   })
 }
 
+// Each of these writes clashes with a sheet that gives specimen 2 the taxon Ottoia. The columns
+// have its status, and the identification that the specimen ends with.
+table NameRival           | if_first: (Str, Str) | if_second: (Str, Str) {
+  identifies_the_specimen | ("200", "2 4")       | ("200", "2 4")
+  sends_identifications   | ("200", "2 4")       | ("400", "4 5")
+  deletes_the_taxon       | ("204", "null null") | ("409", "4 5")
+}
+
+fn NameRival.write(self, client: TestClient) -> Reply {
+  match self {
+    :identifies_the_specimen => put_identification(client, 2, 2)
+    :sends_identifications =>
+      client.post("/sheets/identifications", "specimen,taxon\n2,Marrella", :text)
+    :deletes_the_taxon => client.delete("/taxa/4")
+  }
+}
+
+test "a field sheet that races with a specialist is taken with its names, or not at all" {
+  set_time_limit(2m)
+  rival = each(NameRival.all)
+  with_quarry(team => {
+    _ = log(team.ann, ["A,W1,100,1,", "A,W1,100,2,"])
+    outcomes = simulate(only: [], () => tasks.map_index(2, i => {
+      if i == 0 {
+        log_named(team.lead, ["A,W2,100,3,,Canadaspis", "A,W1,100,2,,Ottoia"])
+      } else {
+        "{rival.write(team.tess).status()}"
+      }
+    }))
+
+    if outcomes[0] == "1, 1, 0, 2" {
+      (status, identification) = rival.if_second
+      expect outcomes[1] == status and labels_at(team.ann, "/slabs") == `"W1" "W2"`
+      expect identifications(team.ann) == ["null null", identification, "3 5"]
+    } else {
+      (status, identification) = rival.if_first
+      expect outcomes == ["3 taxon", status] and labels_at(team.ann, "/slabs") == `"W1"`
+      expect identifications(team.ann) == ["null null", identification]
+    }
+  })
+}
+
 test "a sheet whose reply is lost can be sent again" {
   with_quarry(team => {
     retrying = team.ann.with_header("idempotency-key", "k")
