@@ -58,6 +58,11 @@ def pairs(prefix, per_slab=1):
     return HEADER + "".join(rows)
 
 
+def with_taxon(sheet, taxon):
+    header, *rows = sheet.splitlines()
+    return f"{header},taxon\n" + "".join(f"{row},{taxon}\n" for row in rows)
+
+
 def names(prefix, taxon):
     return "specimen,taxon\n" + "".join(f"{prefix}{n},{taxon}\n" for n in range(ROWS))
 
@@ -80,6 +85,12 @@ def check_both_sheets(token, prefix, per_slab):
     assert send(token, "replaced", path, names(prefix, "Ottoia")) == [0, ROWS]
 
 
+def check_taxon_column(token, prefix, per_slab):
+    sheet = with_taxon(pairs(prefix, per_slab), "Marrella")
+    assert send(token, "logged with taxa", FIELD, sheet) == [ROWS // per_slab, ROWS, ROWS // 2, ROWS]
+    assert send(token, "logged with taxa again", FIELD, sheet) == [0, 0, 0, 0]
+
+
 def check_largest_bodies(token):
     for filler, status in [("\n", 200), (",", 200), ("x", 400), ('"', 400)]:
         sheet = HEADER.ljust(2_000_000, filler)
@@ -92,14 +103,15 @@ def check_largest_bodies(token):
 
 def check_among_quick_writes(token):
     """Long labels make this about the slowest sheet, and each of these writes conflicts with it."""
+    slowest = with_taxon(pairs("é" * 28), "Ottoia")
     with ThreadPoolExecutor() as pool:
-        sheet = pool.submit(send, token, "logged among other writes", FIELD, pairs("é" * 28))
+        sheet = pool.submit(send, token, "logged among other writes", FIELD, slowest)
         number = 0
         while not sheet.done():
             number += 1
             assert call(token, "/specimens", {"label": f"Quick {number}", "slab_id": 1})[0] == 201
             time.sleep(0.2)
-        assert sheet.result() == [ROWS, ROWS, ROWS // 2]
+        assert sheet.result() == [ROWS, ROWS, ROWS // 2, ROWS]
 
 
 def check_server():
@@ -113,6 +125,7 @@ def check_server():
     assert send(token, "30 rows", FIELD, first) == [1, 30, 0]
     psql("vacuum analyze slab, specimen")
     check_both_sheets(token, "S", per_slab=1)
+    check_taxon_column(token, "SN", per_slab=1)
     check_largest_bodies(token)
 
     print(f"With {SPECIMENS} more specimens, crowded on 20 slabs:")
@@ -120,6 +133,7 @@ def check_server():
         insert into specimen (label, slab_id, logged_by)
         select 'ROM ' || n, 1 + n % 20, 1 from generate_series(1, {SPECIMENS}) n""")
     check_both_sheets(token, "L", per_slab=100)
+    check_taxon_column(token, "LN", per_slab=100)
     check_among_quick_writes(token)
 
     started = time.monotonic()
