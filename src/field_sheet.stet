@@ -63,6 +63,7 @@ spec fn Facts.includes(self, earlier: Facts) -> Bool {
     and every slab, volume in earlier.volume_of { @volume_of.get(slab) == volume }
     and every specimen, slab in earlier.slab_of { @slab_of.get(specimen) == slab }
     and every half, other in earlier.other_half_of { @other_half_of.get(half) == other }
+    and every specimen, taxon in earlier.taxon_of { @taxon_of.get(specimen) == taxon }
 }
 
 spec fn Facts.bears_out(self, entry: Entry) -> Bool {
@@ -75,19 +76,35 @@ spec fn Facts.bears_out(self, entry: Entry) -> Bool {
     and (if entry.other_half is some(other) {
       entry.specimen is some(half) and @other_half_of.get(half.key) == other.key
     })
+    and (entry.taxon is :empty
+      or (entry.taxon is :id(taxon)
+        and entry.specimen is some(half)
+        and @taxon_of.get(half.key) == taxon))
 }
 
 spec fn Plan.only_adds_to(self, logged: Facts) -> Bool {
   @facts.includes(logged)
     and every slab, _ in @new_slabs { not logged.bed_of.has(slab) }
     and every specimen, _ in @new_specimens { not logged.slab_of.has(specimen) }
+    and every specimen, _ in @new_identifications { not logged.taxon_of.has(specimen) }
     and every pair in @new_pairs {
       not logged.other_half_of.has(pair.0) and not logged.other_half_of.has(pair.1)
     }
 }
 
+spec fn Plan.accounts_for(self, entry: Entry, logged: Facts) -> Bool {
+  (if entry.slab is some(slab) { logged.bed_of.has(slab.key) or @new_slabs.has(slab.key) })
+    and (if entry.specimen is some(half) {
+      logged.slab_of.has(half.key) or @new_specimens.has(half.key)
+    })
+}
+
+spec fn Entry.identifies(self, specimen: NameKey, taxon: Int) -> Bool {
+  @specimen is some(own) and own.key == specimen and @taxon is :id(given) and given == taxon
+}
+
 pub fn plan(entries: [Entry], logged: Facts) -> Plan {
-  // Nothing that's logged is corrected, logged again or given a second other half.
+  // Nothing that's logged is corrected, logged again, or given a second other half or taxon.
   claim result.only_adds_to(logged)
 
   // A sheet is taken only if each row agrees with the records, and with every other row.
@@ -97,19 +114,38 @@ pub fn plan(entries: [Entry], logged: Facts) -> Plan {
 
   // No row's rock or fossil is left out.
   claim if result.problems.is_empty() {
+    every entry in entries { result.accounts_for(entry, logged) }
+  }
+
+  // A specimen gets a taxon only from a row of its own, and never from its other half's.
+  claim every specimen, taxon in result.new_identifications {
+    any entry in entries { entry.identifies(specimen, taxon) }
+  }
+
+  // No row's name is left out, so a second sheet has nothing to identify.
+  claim if result.problems.is_empty() {
     every entry in entries {
-      (if entry.slab is some(slab) {
-        logged.bed_of.has(slab.key) or result.new_slabs.has(slab.key)
-      })
-        and (if entry.specimen is some(half) {
-          logged.slab_of.has(half.key) or result.new_specimens.has(half.key)
-        })
+      entry.taxon is :empty
+        or (entry.taxon is :id(taxon)
+          and entry.specimen is some(half)
+          and (result.new_identifications.get(half.key) else logged.taxon_of.get(half.key))
+            == taxon)
     }
   }
 
   in_sheet = Set.of(entries.filter_map(entry => entry.specimen?.key))
   var planned = Plan { facts: logged }
-  for entry in entries {
+  for at, entry in entries {
+    invariant if planned.problems.is_empty() {
+      every done in entries[..at] {
+        planned.facts.bears_out(done) and planned.accounts_for(done, logged)
+      }
+    }
+
+    invariant every specimen, taxon in planned.facts.taxon_of {
+      (planned.new_identifications.get(specimen) else logged.taxon_of.get(specimen)) == taxon
+    }
+
     if entry.is_ragged {
       planned.problems.push(spreadsheet.ragged(entry.row))
       continue
