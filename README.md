@@ -80,14 +80,24 @@ cell's ends and empty rows are ignored, and a name or label refers to the record
 
 | Who | Route | Columns | Reply |
 |-|-|-|-|
-| Collector | `POST /sheets/field` | `bed`, `slab`, `volume_cm3`, `specimen`, `other_half` | `slabs_added`, `specimens_added`, `pairs_added` |
+| Collector | `POST /sheets/field` | `bed`, `slab`, `volume_cm3`, `specimen`, `other_half`, `taxon?` | `slabs_added`, `specimens_added`, `pairs_added`, and `identified` if it has `taxon` |
 | Specialist | `POST /sheets/identifications` | `specimen`, `taxon` | `identified`, `replaced` |
 
 - **A field sheet** adds, and never corrects. Each row gives an existing bed, a slab and its whole
   volume. Leave `specimen` empty for a barren slab. `other_half` may name a specimen that's logged or
   anywhere in the sheet. Repeating what's logged changes nothing, and contradicting it is a problem.
+- **Its `taxon` column** gives the row's specimen an existing taxon, and says nothing of the other
+  half. An empty cell, or the taxon that it already has, changes nothing. A different one is a problem,
+  and so is one with no specimen. `identified` counts the records that had no taxon and got one.
+
+      bed,slab,volume_cm3,specimen,other_half,taxon
+      Great Marrella,WQ-2,10000,2a,2b,Marrella splendens
+      Great Marrella,WQ-2,10000,2b,,
+
+  Those records are `identified_by` the sender, who has to be a specialist too. From any other
+  collector, a good sheet that would identify something gets 403, and none of it is taken.
 - **Identifications** name specimens and taxa that exist. An empty `taxon` changes nothing. Changing
-  an existing one is a problem unless you add `?replace=true`, the only parameter that a sheet takes.
+  an existing one is a problem unless you add `?replace=true`, which a field sheet doesn't take.
 - **A sheet is taken whole or not at all.** One with problems gets 400, with `code` as `bad_sheet`.
   `problems` lists the first 100 bad rows, each with its `row` as the spreadsheet numbers it, a
   `column` or null, and an `error`. A bad header, or text that can't be read, is listed alone.
@@ -156,9 +166,12 @@ These proofs begin with the records that src/census hands over, and end with a r
 don't rule out a panic, or cover the handlers' few lines that join the two.
 
 Proved of the plan that's made for a sheet, from its rows and the records that were found for them:
-- A field sheet doesn't add a slab or a specimen that's logged, or pair a half that's logged as paired.
+- A field sheet doesn't add a slab or a specimen that's logged, pair a half that's logged as paired,
+  or identify a specimen that has a taxon.
 - If it's taken, each row's slab and specimen is logged or added, and no row gives a bed, volume, slab
   or other half that differs from what the records or another row give for that slab or specimen.
+- It gives a specimen only a taxon that one of that specimen's own rows names. If it's taken, each row
+  that names a taxon has a specimen, which ends with that taxon.
 - A sheet of identifications makes only changes that a row asks for, and none to a specimen that has
   that taxon already. If it's taken, each specimen ends with the taxon that its rows give, and without
   `replace=true` no existing taxon changes.
@@ -166,8 +179,8 @@ Proved of the plan that's made for a sheet, from its rows and the records that w
 Checked at run time, on every write:
 - By the database: halves are paired one to one and share a bed, beds don't overlap, a scheme's
   merges run upward and don't overlap, no group contains itself, and names are unique.
-- By src/access, which alone gives out a table to write to: the caller has the role, a collector
-  doesn't set or change an identification, a specialist doesn't add a specimen or change its other
+- By src/access, which alone gives out a table to write to: the caller has the role, only a
+  specialist sets or changes an identification, only a collector adds a specimen or changes its other
   fields, and a researcher reaches only their own schemes and merges.
 
 Only tested:
