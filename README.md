@@ -140,11 +140,11 @@ had two halves with different names.
 Proved, for every call that returns:
 - A taxon's groups are just its parent, that one's parent, and so on to the top.
 - A fossil takes the more precise of its halves' names if they agree, or else the narrowest group
-  that holds both. It doesn't matter which half comes first.
+  that holds both, if there is one. It doesn't matter which half comes first.
 - Each bed is in exactly one unit. Each merge becomes a unit, given that none overlap, and no other
   beds are joined. A unit has all the rock and fossils of its own beds, and no others.
-- Each of those fossils counts once for the taxon that its halves give it and each group that holds
-  that, and for no other. A name adds a species just if no specimen is counted as one of its members.
+- A fossil counts once for its own taxon, once for each group that holds it, and for no other.
+- A name that's found in a unit adds a species unless one of its members is found there too.
 - Abundance has one row for each taxon and group that was counted, under its own name. Each count
   per cubic meter is against all of the unit's rock, and is right to the nearest hundredth.
 - Diversity and turnover give each unit's own identified and unidentified fossils, and abundance gives
@@ -162,19 +162,24 @@ Proved, for every call that returns:
   name could be split between the piles, plus about 10⁻¹⁸ for each specimen and each taxon.
 - `beyond_chance` is `dissimilarity` less `by_chance`, or 0. It's never above `dissimilarity`.
 
-These proofs begin with the records that src/census hands over, and end with a report's rows. They
-don't rule out a panic, or cover the handlers' few lines that join the two.
+These proofs begin with the counts that were read from the database, and end with a report's rows.
+Reading those counts, which is where two halves become one fossil, is only tested. So is passing them
+to the proved code. No proof here rules out a panic.
 
-Proved of the plan that's made for a sheet, from its rows and the records that were found for them:
+Before a sheet is saved, a *plan* of its changes is made from its rows and the records that they refer
+to. Finding those records and saving the plan are only tested. Proved of the plan:
 - A field sheet doesn't add a slab or a specimen that's logged, pair a half that's logged as paired,
   or identify a specimen that has a taxon.
-- If it's taken, each row's slab and specimen is logged or added, and no row gives a bed, volume, slab
-  or other half that differs from what the records or another row give for that slab or specimen.
+- If it's taken, each row's slab and specimen is already logged or is added. The row agrees with the
+  records and the other rows on that slab's bed and volume, and that specimen's slab and other half.
 - It gives a specimen only a taxon that one of that specimen's own rows names. If it's taken, each row
   that names a taxon has a specimen, which ends with that taxon.
 - A sheet of identifications makes only changes that a row asks for, and none to a specimen that has
   that taxon already. If it's taken, each specimen ends with the taxon that its rows give, and without
   `replace=true` no existing taxon changes.
+
+It's only tested that a field sheet does pair the halves that its rows name, that it's refused if two
+specimens name the same new half, and that it adds no slab, specimen or pair that no row gives.
 
 Checked at run time, on every write:
 - By the database: halves are paired one to one and share a bed, beds don't overlap, a scheme's
