@@ -60,3 +60,45 @@ These do what README.md or NOTES.md says, but could hurt a user.
 - Two that the owner has already accepted are unchanged. Beds of 50 Marrella and 50 Ottoia each show
   a change of 0.4343 beyond chance while one's Ottoia await their specialist. And a bed that's logged
   between a merge's ends joins it, with no word to its author.
+
+## 2027-01-08, again, at 0b8f612
+**No new bug.** The code is as it was, so the three bugs above are still open. I looked where that
+review didn't, on the built server with Postgres 15, and all of this was right:
+- 2 million specimens in 1,000 beds, loaded by 200 sheets of under 3 s each. Each report took under
+  4 s, with 410 taxa or 1,110. With 410, twelve reports at once took 13 s at most, and filters and
+  corrections took about a second at most. I timed these, and didn't check their figures again.
+- 43 quarries grown by sheets of random shapes, with reports, searches and corrections between them,
+  and full sheets sent while Postgres's statistics were those of an empty or tiny quarry.
+- Upgrading from the build before be7625b with two labels, or two taxa, that read the same. It stops
+  as README.md says, goes through once the older build has deleted one, and then refuses the duplicate.
+- A dump and restore, after which abundance was the same and the database still kept its rules.
+- Cutting the database's connections at four points in a sheet. Each got 503, with nothing logged.
+- 32 collectors at once, a sheet beside 40 stalled uploads, a retry after losing a role or a token,
+  and a token revoked 3 s before its upload ended, which got 401. (At 0.1 s the sheet was still taken.)
+- Sheets sent by curl, chunked, joined to themselves or in other encodings, long labels in several
+  scripts, and cells such as `NULL`, `{a,b}` and `a+b&replace=true&c%zz`.
+
+### Gaps for the owner to decide
+The first four do what README.md or NOTES.md says, but could hurt a user. Marrella and Canadaspis are
+species of Arthropoda, Ottoia is in no group, and beds are given from the bottom up.
+- **One vaguely named bed can hide the sharpest change.** A has 100 Marrella, B has 30 named only as
+  Arthropoda, C has 100 Canadaspis, and D has 90 Canadaspis and 10 Ottoia. At `sample_size=30`, A to B
+  and B to C both have a `dissimilarity` of 0, and C to D is first, at 0.0760 beyond chance. At 31, B
+  is skipped, and A to C is first, at 0.9438. Turnover shows B as 30 identified and 0 unidentified, so
+  nothing in it hints at this. Should it say how many of a unit's names are vague?
+- **Naming scraps to a broad group can drop the richest bed to last.** A has one each of ten species of
+  Arthropoda and 90 unnamed specimens, and B has 50 Marrella and 50 Ottoia. At `sample_size=10`, A is
+  first, with 10.0000 against 1.9988. Name the 90 as Arthropoda, and A is last, with 1.3305, since they
+  fill its sample and seldom add a species. So a rank depends on whether a bed's scraps were given a
+  broad name or left blank. Should README.md warn of that?
+- **A specialist's doubt about one half changes nothing.** A field sheet names both 1a and 1b as
+  Marrella, and a specialist revises 1a to Arthropoda. The fossil still counts as Marrella, and
+  `conflict=true` doesn't list it. They have to know to revise 1b too.
+- **Full sheets that have no record in common crowd each other out.** While one collector logged a
+  specimen a second, I sent three sheets at once, each of 5,000 named pairs on 5,000 new slabs. In both
+  of two tries, one was taken, and two got 503 within 24 s. Sent one after another, all three were
+  taken, in 6, 13 and 15 s. With no other writer, four full sheets at once were taken, and six of eight.
+- **Two lines of NOTES.md can be read as promising more than is done.** `WQ-1` and `WQ—1`, with an em
+  dash, are two slabs, though an en dash is a "kind of hyphen". Settle that with bug 3 above. And "a bad
+  row's other cells still count" isn't so for a row with too many cells: of `A,W5,100,7,,,note` and
+  `A,W5,200,8,,`, only the first is listed.
