@@ -11,6 +11,7 @@ import time
 import urllib.error
 import urllib.request
 from concurrent.futures import ThreadPoolExecutor
+from contextlib import contextmanager
 
 SPECIMENS = int(os.environ.get("SPECIMENS", 100_000))
 ROWS = 10_000
@@ -51,6 +52,21 @@ def sign_up():
         except OSError:
             time.sleep(0.1)
     sys.exit("the server didn't start")
+
+
+@contextmanager
+def empty_quarry():
+    """Runs the server on an emptied database with just the bed A, and gives a member's token."""
+    psql("set client_min_messages = error; drop schema public cascade; create schema public")
+    settings = {**os.environ, "ADMIN_TOKEN": ADMIN_TOKEN}
+    server = subprocess.Popen([os.environ["PROGRAM"]], env=settings)
+    try:
+        token = sign_up()
+        call(token, "/beds", {"name": "A", "base_mm": 0, "top_mm": 10})
+        yield token
+    finally:
+        server.terminate()
+        server.wait()
 
 
 def pairs(prefix, per_slab=1):
@@ -114,9 +130,7 @@ def check_among_quick_writes(token):
         assert sheet.result() == [ROWS, ROWS, ROWS // 2, ROWS]
 
 
-def check_server():
-    token = sign_up()
-    call(token, "/beds", {"name": "A", "base_mm": 0, "top_mm": 10})
+def check_server(token):
     for name in ["Marrella", "Ottoia"]:
         call(token, "/taxa", {"name": name, "rank": "species"})
 
@@ -142,9 +156,6 @@ def check_server():
     assert [specimen["label"] for specimen in found] == [f"ROM {SPECIMENS}"]
 
 
-server = subprocess.Popen([os.environ["PROGRAM"]], env={**os.environ, "ADMIN_TOKEN": ADMIN_TOKEN})
-try:
-    check_server()
-finally:
-    server.terminate()
-    server.wait()
+if __name__ == "__main__":
+    with empty_quarry() as token:
+        check_server(token)
