@@ -1,5 +1,10 @@
 #!/usr/bin/env python3
-"""Sends the built server one full sheet after another, and holds each to 10 seconds."""
+"""Sends the built server one full sheet after another, and holds each to 10 seconds.
+
+Set SEED to draw other sheets.
+"""
+import os
+import random
 import time
 from concurrent.futures import ThreadPoolExecutor
 
@@ -45,6 +50,45 @@ def check_writes_beside_barren(token):
             time.sleep(0.5)
         assert sheet.result() == [ROWS, 0, 0]
 
+
+def draw_sheet(rng, prefix, specimens, logged_slabs):
+    """Returns a description, a full sheet and its counts. Rows with no specimen are barren slabs."""
+    paired = rng.choice([0, min(specimens, 10), specimens, specimens])
+    slabs = [f"{prefix}{n}" for n in range(rng.choice([1, 2, 3, 10, 30, 100, ROWS]))]
+    if logged_slabs and rng.random() < 0.3:
+        slabs = sorted(logged_slabs)[: len(slabs)]
+
+    on_slab = rng.choices(slabs, k=specimens)
+    is_in_order = rng.random() < 0.3
+    if is_in_order:
+        on_slab.sort()
+
+    rows = "".join(
+        f"A,{slab},1000,{prefix}{n},{f'{prefix}{n ^ 1}' if n < paired else ''}\n"
+        for n, slab in enumerate(on_slab)
+    )
+    new_slabs = len(set(on_slab) - logged_slabs) + ROWS - specimens
+    logged_slabs.update(on_slab)
+    what = f"{specimens} on {len(set(on_slab))} slabs, {paired} paired, in order: {is_in_order}"
+    sheet = HEADER + rows + barren(f"{prefix}barren ", ROWS - specimens)
+    return what, sheet, [new_slabs, specimens, paired // 2]
+
+
+def check_drawn_sheets(token, rng):
+    """Rich and poor sheets take turns, so that neither looks like what Postgres has seen."""
+    stop_autovacuum()
+    logged_slabs = set()
+    for number, specimens in enumerate([ROWS, rng.choice([0, 10, 100, 1_000])] * 2):
+        what, sheet, counts = draw_sheet(rng, f"{number}.", specimens, logged_slabs)
+        assert in_time(send, token, what, FIELD, sheet) == counts
+        if rng.random() < 0.2:
+            psql(f"{rng.choice(['vacuum', 'analyze', 'vacuum analyze'])} slab, specimen")
+
+
+rng = random.Random(os.environ.get("SEED", "3"))
+for _ in range(3):
+    with empty_quarry() as token:
+        check_drawn_sheets(token, rng)
 
 for slabs in [40, 1, 2, 5, 20]:
     with empty_quarry() as token:
