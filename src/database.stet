@@ -196,5 +196,16 @@ pub Migrations is db.Schema {
       "key_specimen_labels",
       "drop index specimen_label; alter index specimen_label_key rename to specimen_label",
     ),
+    // `halves_share_a_bed` looks for the specimens on each new slab, with one plan for them all. If
+    // Postgres expects many on a slab, that plan may scan every specimen, hoping to meet one soon,
+    // and a barren slab has none. This has it expect one, so that it goes by the slab's index.
+    // An empty table isn't analyzed, since the first sheet would be planned as if it stayed empty.
+    db.step(
+      "expect_one_specimen_per_slab",
+      """
+        alter table specimen alter slab_id set (n_distinct = -1);
+        do 'begin if exists (select from specimen) then analyze specimen (slab_id); end if; end'
+        """,
+    ),
   ]
 }

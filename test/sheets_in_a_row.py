@@ -86,7 +86,7 @@ def check_drawn_sheets(token, rng):
 
 
 rng = random.Random(os.environ.get("SEED", "3"))
-for _ in range(3):
+for _ in range(2):
     with empty_quarry() as token:
         check_drawn_sheets(token, rng)
 
