@@ -8,7 +8,7 @@ import random
 import time
 from concurrent.futures import ThreadPoolExecutor
 
-from full_sheets import FIELD, HEADER, ROWS, call, empty_quarry, psql, send
+from full_sheets import FIELD, HEADER, ROWS, call, empty_quarry, pairs, psql, send
 
 MOST_SECONDS = 10
 
@@ -51,6 +51,19 @@ def check_writes_beside_barren(token):
         assert sheet.result() == [ROWS, 0, 0]
 
 
+def check_after_a_lost_sheet(token):
+    """A first sheet that's rolled back leaves large tables, with statistics that say they're empty."""
+    stop_autovacuum()
+    psql(f"""
+        begin;
+        insert into slab (label, bed_id, volume_cm3, logged_by)
+        select n, 1, 1000, 1 from generate_series(1, {ROWS}) n;
+        insert into specimen (label, slab_id, logged_by) select label, id, 1 from slab;
+        rollback;
+        analyze slab, specimen""")
+    assert in_time(send, token, "after a lost sheet", FIELD, pairs("S")) == [ROWS, ROWS, ROWS // 2]
+
+
 def draw_sheet(rng, prefix, specimens, logged_slabs):
     """Returns a description, a full sheet and its counts. Rows with no specimen are barren slabs."""
     paired = rng.choice([0, min(specimens, 10), specimens, specimens])
@@ -84,6 +97,9 @@ def check_drawn_sheets(token, rng):
         if rng.random() < 0.2:
             psql(f"{rng.choice(['vacuum', 'analyze', 'vacuum analyze'])} slab, specimen")
 
+
+with empty_quarry() as token:
+    check_after_a_lost_sheet(token)
 
 rng = random.Random(os.environ.get("SEED", "3"))
 for _ in range(2):
