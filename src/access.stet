@@ -173,6 +173,12 @@ pub fn specimens_to_edit(_: Collector) -> sql.Writable<Specimens, sql.Everyone> 
     """)
 }
 
+// The same rule for new rows alone. It needs no subquery, which would be planned before a sheet has
+// filled the table.
+pub fn specimens_to_add(_: Collector) -> sql.Writable<Specimens, sql.Everyone> {
+  Specimens.rows().restrict_to("false", after_write: "taxon_id is null and identified_by is null")
+}
+
 pub fn specimens_to_identify(_: Specialist) -> sql.Writable<Specimens, sql.Everyone> {
   Specimens.rows().restrict_to("true", after_write: """
     exists (

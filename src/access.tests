@@ -157,6 +157,24 @@ test "a collector's statement can't make, change or withdraw an identification" 
   })
 }
 
+test "a statement that adds specimens can't identify them, or reach those that are logged" {
+  with_two_specimens(() => with db.Pool = db.new_pool(), db.Db = test_db.of_scene() {
+    rows = specimens_to_add(Collector { account_id: 1 })
+    expect db.execute("update {rows} set taxon_id = null, identified_by = null") == 0
+    expect db.execute("insert into {rows} (label, slab_id, logged_by) values ('c', 1, 1)") == 1
+    expect is_forbidden(
+      () => db.execute(
+        "insert into {rows} (label, slab_id, logged_by, taxon_id) values ('d', 1, 1, 1)"
+      )
+    )
+    expect is_forbidden(
+      () => db.execute(
+        "insert into {rows} (label, slab_id, logged_by, identified_by) values ('d', 1, 1, 1)"
+      )
+    )
+  })
+}
+
 test "a specialist's statement can't add or change a field record" {
   with_two_specimens(() => with db.Pool = db.new_pool(), db.Db = test_db.of_scene() {
     rows = specimens_to_identify(Specialist { account_id: 1 })

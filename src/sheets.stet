@@ -26,9 +26,9 @@ pub fn add_routes(edit router: http.Router<Text>) {
 // `identified` is left out unless the sheet has a taxon column.
 data Logged is Json { slabs_added: Int, specimens_added: Int, pairs_added: Int, identified: Int? }
 
-// At the commit, the database checks its rules on each new record, by plans that suit its
+// Later statements and the database's rules look up each new record, by plans that suit its table's
 // statistics. If those are from when the quarry had a slab or two, that takes minutes. It takes a
-// fraction of a second to refresh them, which is worth it for this many records.
+// fraction of a second to refresh them as each table grows, which is worth it for this many.
 const many_records = 50
 
 fn log_sheet(collector: Collector, edit tx: Tx, _: Only<NoParameters>, body: http.Body) -> Logged {
@@ -61,21 +61,20 @@ fn log_sheet(collector: Collector, edit tx: Tx, _: Only<NoParameters>, body: htt
   // Any collector may repeat an identification, but it takes a specialist to make one.
   identifier = if plan.new_identifications.is_empty() { none } else { collector.as_specialist() }
 
+  is_large = plan.new_slabs.size + plan.new_specimens.size + plan.new_pairs.size >= many_records
   var slab_ids = Map.of(logged_slabs, slab => (slab.key, slab.id))
   var specimen_ids = Map.of(specimens, specimen => (specimen.key, specimen.id))
   for added in add_slabs(collector, edit tx, plan) {
     slab_ids[slab_labels.key(added.label)] = added.id
   }
 
+  if is_large { tx.execute("analyze slab (id, bed_id)") }
   for added in add_specimens(collector, edit tx, plan, slab_ids) {
     specimen_ids[labels.key(added.label)] = added.id
   }
 
+  if is_large { tx.execute("analyze specimen (id, slab_id, other_half_id)") }
   add_pairs(collector, edit tx, plan, specimen_ids)
-  if plan.new_slabs.size + plan.new_specimens.size + plan.new_pairs.size >= many_records {
-    tx.execute("analyze slab (id, bed_id), specimen (id, slab_id, other_half_id)")
-  }
-
   if identifier is some(specialist) {
     named = plan.new_identifications.map((key, taxon_id) => (specimen_ids[key], taxon_id))
     set_taxa(specialist, edit tx, Map.of_pairs(named))
@@ -137,7 +136,7 @@ fn add_specimens(
 ) -> List<Added> {
   on_slabs = plan.new_specimens.map((key, _) => slab_ids[plan.facts.slab_of[key]])
   tx.execute_all<Added>("""
-    insert into {access.specimens_to_edit(collector)} (label, slab_id, logged_by)
+    insert into {access.specimens_to_add(collector)} (label, slab_id, logged_by)
     select label, slab_id, {collector.account_id}
     from unnest({plan.new_specimens.values()}::text[], {on_slabs}::bigint[]) as sent (label, slab_id)
     on conflict do nothing returning id, label
