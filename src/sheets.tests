@@ -363,6 +363,22 @@ test "a field sheet that would identify a specimen needs both roles" {
   })
 }
 
+// ## Cells that look empty
+test "a cell with just a zero-width space is empty, in both sheets" {
+  with_quarry(team => {
+    rows: List<Text> = ["A,W3,20000,\u{200b},,", "\u{200b},,,,,", "B,W4,100,4,\u{200b},\u{200b}"]
+    expect log_named(team.lead, rows) == "2, 1, 0, 0"
+    expect abundance(team.lead)[0] == "20000 0 0.00"
+    expect log_named(team.lead, ["A,\u{200b},5,,,", "A,W3,20000,\u{200b},,Ottoia"])
+      == "2 slab, 3 taxon"
+
+    before = records()
+    expect identify(team.sam, ["4,\u{200b}"]) == "0, 0" and records() == before
+    expect log_named(team.lead, ["B,W4,100,4,,Otto\u{200b}ia"]) == "0, 0, 0, 1"
+    expect identifications(team.lead) == ["4 5"]
+  })
+}
+
 // ## Limits
 fn full_sheet(bed: Str) -> List<Text> {
   List.filled_by(10_000, number => "{bed},S{number / 100},1000,{number},{number ^ 1}")
