@@ -8,8 +8,10 @@ import server/scenarios { Reply, TestClient, anonymous }
 import server/test_db
 import ./database
 import ./main
+import ./spreadsheet
 import ./helpers {
-  add_member, admin, created, new_scheme, post_bed, post_slab, post_taxon, test_keys, with_server,
+  add_member, admin, created, new_scheme, post_bed, post_slab, post_specimen, post_taxon, test_keys,
+  with_server,
 }
 
 with Keys, keys.KeyChecks = test_keys()
@@ -60,12 +62,17 @@ fn member_with_a_slab() -> TestClient {
 }
 
 // Draws from Unicode's own tables, with each of a property's ranges as likely as any other.
-fn char_that_is(property: Str, edit rng: Rng) -> Char {
+fn any_char_that_is(property: Str, edit rng: Rng) -> Char {
   ends = unicode.property_ranges(property) else panic("it's a Unicode property")
+  range = 2 * rng.below(ends.size / 2)
+  Char.of(u32(rng.between(ends[range], ends[range + 1]))) else panic("it has no surrogates")
+}
+
+// One that a name may have.
+fn char_that_is(property: Str, edit rng: Rng) -> Char {
   loop {
-    range = 2 * rng.below(ends.size / 2)
-    code = rng.between(ends[range], ends[range + 1])
-    if Char.of(u32(code)) is some(char) and not char.is_unsafe_to_print() { return char }
+    char = any_char_that_is(property, edit rng)
+    if not char.is_unsafe_to_print() { return char }
   }
 }
 
@@ -141,6 +148,88 @@ test "a name that was stored before names had keys is kept, and counts as taken"
     sam = add_member("sam", [:specialist])
     expect sam.patch("/taxa/1", `{"rank":"species"}`).text_at("name") == "Ottoia\u{a0}prolifica"
     expect post_taxon(sam, "Ottoia prolifica", :species).text_at("code") == "name_taken"
+  })
+}
+
+// ## Blank text
+fn draw_blank(edit rng: Rng) -> Text {
+  var blank = ""
+  for _ in 0..rng.between(1, 4) {
+    property = if rng.chance(0.3) { "White_Space" } else { "Default_Ignorable_Code_Point" }
+    blank.push_char(any_char_that_is(property, edit rng))
+  }
+
+  blank
+}
+
+test "no record can be given a blank name" (seed: sim.Seed) with scenarios {
+  with_server(() => {
+    ann = member_with_a_slab()
+    _ = (created(post_bed(ann, "Second", 0, 1)), created(post_specimen(ann, "First", 1)))
+    _ = (created(post_taxon(ann, "First", :species)), new_scheme(ann, "First"))
+    var rng = random.new(seed)
+    for blank in List.filled_by(5, _ => draw_blank(edit rng)) + ["\u{200b}"] {
+      for kind in Named.all {
+        body = kind.body(blank, 1)
+        expect refused_field(ann.post(kind.path, body)) == kind.field
+        if kind != :scheme {
+          expect refused_field(ann.patch("{kind.path}/1", body)) == kind.field
+        }
+      }
+
+      merge = json.object().put("name", blank).put("bottom_bed_id", 1).put("top_bed_id", 2)
+      expect refused_field(ann.post("/schemes/1/merges", merge.finish())) == "name"
+      account = json.object().put("name", blank).put("roles", ["collector"])
+      expect refused_field(admin().post("/accounts", account.finish())) == "name"
+    }
+  })
+}
+
+test "a sheet reads the same with blank text in its empty cells" (seed: sim.Seed) {
+  var rng = random.new(seed), plain = "a,b", padded = "a,b"
+  for _ in 0..5 {
+    cells = List.filled_by(rng.between(1, 3), _ => if rng.chance(0.3) { "x\u{200b}" } else { "" })
+    plain += "\n{cells.join(",")}"
+    filled: List<Text> =
+      cells.map(cell => if cell.is_empty() { "\"{draw_blank(edit rng)}\"" } else { copy cell })
+    padded += "\n{filled.join(",")}"
+  }
+
+  expect spreadsheet.read(padded, ["a", "b"]) == spreadsheet.read(plain, ["a", "b"])
+}
+
+const blank_records: Sql = """
+  insert into account (name, roles) values (U&'\\200b', '\{}');
+  insert into bed (name, base_mm, top_mm) values (U&'\\200b', 0, 1);
+  insert into slab (label, bed_id, volume_cm3, logged_by) values (U&'\\200b', 1, 500, 1);
+  insert into taxon (name, rank) values (U&'\\200b', 'species');
+  insert into specimen (label, slab_id, logged_by, taxon_id) values (U&'\\200b', 1, 1, 1)
+  """
+
+test "a blank name from an older build is listed, and can be corrected or deleted" with scenarios {
+  is_corrected = each(true, false)
+  test_db.run(main.main, database.Migrations.steps[..20], inserts: [blank_records], () => {
+    ann = add_member("ann")
+    expect admin().get("/accounts").text_at("items.0.name") == "\u{200b}"
+    expect ann.get("/reports/abundance").text_at("units.0.taxa.0.name") == "\u{200b}"
+    expect ann.get("/reports/diversity?sample_size=1").int_at("units.0.rank") == 1
+    expect ann.get("/reports/turnover?sample_size=1").status() == 200
+    for (kind, other_field) in [
+      (Named.specimen, `{"slab_id":1}`),
+      (Named.slab, `{"volume_cm3":600}`),
+      (Named.bed, `{"top_mm":2}`),
+      (Named.taxon, `{"rank":"genus"}`),
+    ] {
+      path = "{kind.path}/1"
+      expect ann.get(kind.path).text_at("items.0.{kind.field}") == "\u{200b}"
+      expect ann.patch(path, other_field).text_at(kind.field) == "\u{200b}"
+      expect refused_field(ann.patch(path, "\{\"{kind.field}\":null}")) == kind.field
+      if is_corrected {
+        expect ann.patch(path, kind.body("Named", 0)).text_at(kind.field) == "Named"
+      } else {
+        expect ann.delete(path).status() == 204
+      }
+    }
   })
 }
 
