@@ -16,8 +16,8 @@
 6. Abundance is measured against all the rock that was split, including slabs with no fossils.
 7. Only collectors change the field records, only specialists identify, and nobody else edits a
    researcher's merges.
-8. No two beds, slabs, specimens or taxa have names that read the same, and nor do two of one
-   researcher's schemes.
+8. No new name is blank. No two beds, slabs, specimens or taxa have names that read the same, and
+   nor do two of one researcher's schemes.
 9. No change is listed ahead of one that's further beyond chance, and the same records always give
    the same report.
 10. `beyond_chance` is never below 0 or above `dissimilarity`, so units with the same proportions
@@ -35,6 +35,9 @@
 - Names and labels have 1 to 100 characters, with no space at either end and no two plain spaces in
   a row. They're kept as typed. Account and merge names needn't be unique, and a merge may have a
   bed's name.
+- Text is blank if it has only spaces and invisible characters, which are those that Unicode calls
+  default ignorable. A record that already has a blank name keeps it until it's corrected, and its
+  other fields can still be changed. No sheet can refer to it.
 - Two names read the same if they differ only in case, in invisible characters, in the kind of space,
   hyphen or apostrophe, or in how a character is written, as with "ﬁ" and "fi", or "²" and "2".
   Accents count, and so do letters of another alphabet that happen to look alike.

@@ -75,6 +75,7 @@ accounts, and each write takes a role. A `?` marks what may be left out.
 A season's work can be sent as a spreadsheet saves it: CSV in UTF-8, of up to 10,000 rows and
 2,000,000 bytes. A larger sheet gets 413. Row 1 names exactly its columns, in any order. Spaces at a
 cell's ends and empty rows are ignored, and a name or label refers to the record that reads the same.
+A cell with only spaces and invisible characters counts as empty.
 
     api /sheets/field --data-binary @season.csv
 

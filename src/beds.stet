@@ -20,11 +20,11 @@ pub fn add_routes(edit router: http.Router<Text>) {
 // Millimeters above the quarry's datum, or below it if negative.
 type Height = Int where -10_000_000 <= it <= 10_000_000
 
-data BedFields is Json, Row { name: Name, base_mm: Height, top_mm: Height }
+data NewBed is Json { name: Name, base_mm: Height, top_mm: Height }
 pub data Bed is Json, Row { id: Id<Beds>, name: Text, base_mm: Int, top_mm: Int }
 
-fn BedFields.check(self) {
-  error.check(@base_mm < @top_mm, "A bed's top has to be above its base.", code: "no_thickness")
+fn check_thickness(base_mm: Height, top_mm: Height) {
+  error.check(base_mm < top_mm, "A bed's top has to be above its base.", code: "no_thickness")
 }
 
 // Returns the bed that a request's field names, or refuses that field.
@@ -37,20 +37,25 @@ fn list_beds(_: SignedIn<Text>, _: Only<Paging>, paging: Paging) -> Page<Bed> {
   db.page<Bed>(access.beds(), "base_mm, id", paging.page())
 }
 
-fn add_bed(collector: Collector, edit tx: Tx, new: BedFields) -> Created<Bed> {
-  new.check()
+fn add_bed(collector: Collector, edit tx: Tx, new: NewBed) -> Created<Bed> {
+  check_thickness(new.base_mm, new.top_mm)
   Created(row.required(tx.execute_one<Bed>("""
     insert into {access.beds_to_edit(collector)} (name, base_mm, top_mm)
     values ({new.name}, {new.base_mm}, {new.top_mm}) returning *
     """)))
 }
 
-fn correct_bed(collector: Collector, edit tx: Tx, id: Int, patch: http.Patch<BedFields>) -> Bed {
+data Correction { name: Name?, base_mm: Height, top_mm: Height }
+Correction is Json { null_is_none = false }
+
+fn correct_bed(collector: Collector, edit tx: Tx, id: Int, patch: http.Patch<Correction>) -> Bed {
   beds = access.beds_to_edit(collector)
-  bed = patch.applied_to(error.found(tx.one<BedFields>("select * from {beds} where id = {id}")))
-  bed.check()
+  Bed { base_mm, top_mm, .. } = error.found(tx.find<Bed>(beds, id))
+  bed = patch.applied_to(Correction { name: none, base_mm, top_mm })
+  check_thickness(bed.base_mm, bed.top_mm)
   row.required(tx.execute_one<Bed>("""
-    update {beds} set name = {bed.name}, base_mm = {bed.base_mm}, top_mm = {bed.top_mm}
+    update {beds}
+    set name = coalesce({bed.name}, name), base_mm = {bed.base_mm}, top_mm = {bed.top_mm}
     where id = {id} returning *
     """))
 }

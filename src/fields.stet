@@ -37,10 +37,15 @@ pub Only<A: http.Query, B: http.Query> is http.Input {
 const fields_of<T: http.Query>: List<Str> = format.names_of<T, http.InQuery>()
 
 // It's kept as it was typed. Where it has to be unique, the database compares it by `name_key`.
-pub type Name = Text where is_name(it), "must be 1 to 100 characters, with no stray spaces"
+//
+// A stored name may be blank, from before those were refused, so don't read one as a Name. That's
+// why a correction begins with none, and keeps the stored name unless it's sent another.
+pub type Name = Text
+  where is_name(it), "must be 1 to 100 characters, not blank, with no stray spaces"
 
 pub fn is_name(text: Str) -> Bool {
   1 <= text.char_count() <= 100
+    and not looks_empty(text)
     and unicode.trim(text) == text
     and not text.contains("  ")
     and text.chars.all(char => not char.is_unsafe_to_print())
@@ -48,6 +53,11 @@ pub fn is_name(text: Str) -> Bool {
 
 expect is_name("Marrella splendens") and is_name("Lit à Marrella")
 expect not is_name(each("", " Ottoia", "Ottoia ", "Ottoia  prolifica", "Ott\noia", "x".repeat(101)))
+
+// Whether it has only spaces, and the invisible characters that `name_key` drops.
+pub fn looks_empty(text: Str) -> Bool {
+  text.chars.all(char => char.is_space() or unicode.is_default_ignorable(char))
+}
 
 // What the database's `name_key` gives, which is equal for names that read the same.
 pub type NameKey = Text

@@ -22,7 +22,7 @@ pub fn add_routes(edit router: http.Router<Text>) {
 // Cubic centimeters, up to a thousand cubic meters.
 pub type Volume = Int where 1 <= it <= 1_000_000_000
 
-data SlabFields is Json, Row { label: Name, bed_id: Int, volume_cm3: Volume }
+data NewSlab is Json { label: Name, bed_id: Int, volume_cm3: Volume }
 data Slab is Json, Row { id: Id<Slabs>, label: Text, bed_id: Int, volume_cm3: Int, logged_by: Int }
 data Filter is http.Query { bed_id: Int? = none, label: Text? = none }
 
@@ -43,7 +43,7 @@ fn list_slabs(
   db.page<Slab>(rows, "id", paging.page())
 }
 
-fn add_slab(collector: Collector, edit tx: Tx, new: SlabFields) -> Created<Slab> {
+fn add_slab(collector: Collector, edit tx: Tx, new: NewSlab) -> Created<Slab> {
   _ = beds.named_in_field(edit tx, "bed_id", new.bed_id)
   Created(row.required(tx.execute_one<Slab>("""
     insert into {access.slabs_to_edit(collector)} (label, bed_id, volume_cm3, logged_by)
@@ -51,12 +51,17 @@ fn add_slab(collector: Collector, edit tx: Tx, new: SlabFields) -> Created<Slab>
     """)))
 }
 
-fn correct_slab(collector: Collector, edit tx: Tx, id: Int, patch: http.Patch<SlabFields>) -> Slab {
+data Correction { label: Name?, bed_id: Int, volume_cm3: Volume }
+Correction is Json { null_is_none = false }
+
+fn correct_slab(collector: Collector, edit tx: Tx, id: Int, patch: http.Patch<Correction>) -> Slab {
   slabs = access.slabs_to_edit(collector)
-  slab = patch.applied_to(error.found(tx.one<SlabFields>("select * from {slabs} where id = {id}")))
+  Slab { bed_id, volume_cm3, .. } = error.found(tx.find<Slab>(slabs, id))
+  slab = patch.applied_to(Correction { label: none, bed_id, volume_cm3 })
   _ = beds.named_in_field(edit tx, "bed_id", slab.bed_id)
   row.required(tx.execute_one<Slab>("""
-    update {slabs} set label = {slab.label}, bed_id = {slab.bed_id}, volume_cm3 = {slab.volume_cm3}
+    update {slabs}
+    set label = coalesce({slab.label}, label), bed_id = {slab.bed_id}, volume_cm3 = {slab.volume_cm3}
     where id = {id} returning *
     """))
 }

@@ -24,8 +24,6 @@ pub fn add_routes(edit router: http.Router<Text>) {
   router.change("DELETE /specimens/:id/other_half", separate_halves)
 }
 
-data SpecimenFields is Json, Row { label: Name, slab_id: Int }
-
 data Specimen is Row {
   id: Id<Specimens>,
   label: Text,
@@ -112,18 +110,21 @@ fn add_specimen(collector: Collector, edit tx: Tx, new: NewSpecimen) -> Created<
   Created(pair(collector, edit tx, added, other_half_id))
 }
 
+data Correction { label: Name?, slab_id: Int }
+Correction is Json { null_is_none = false }
+
 fn correct_specimen(
   collector: Collector,
   edit tx: Tx,
   id: Int,
-  patch: http.Patch<SpecimenFields>,
+  patch: http.Patch<Correction>,
 ) -> Specimen {
   specimens = access.specimens_to_edit(collector)
-  before = error.found(tx.one<SpecimenFields>("select * from {specimens} where id = {id}"))
-  after = patch.applied_to(before)
+  before = error.found(find(edit tx, id))
+  after = patch.applied_to(Correction { label: none, slab_id: before.slab_id })
   slabs.check_field(edit tx, "slab_id", after.slab_id)
   row.required(tx.execute_one<Specimen>("""
-    update {specimens} set label = {after.label}, slab_id = {after.slab_id}
+    update {specimens} set label = coalesce({after.label}, label), slab_id = {after.slab_id}
     where id = {id} returning *
     """))
 }

@@ -4,6 +4,7 @@ import error
 import json { Json }
 import unicode
 import server/http
+import ./fields
 
 pub const max_bytes = 2_000_000
 const max_rows = 10_000
@@ -41,8 +42,8 @@ fn unreadable(row: Int, reason: Str) -> error.Error {
 }
 
 // ## Reading
-// Its cells are trimmed, and in the order of the columns that were asked for. A ragged row has more
-// or fewer than the header, so they may be in the wrong columns.
+// Its cells are trimmed, empty if they look it, and in the order of the columns that were asked
+// for. A ragged row has more or fewer than the header, so they may be in the wrong columns.
 pub data Row { number: Int, cells: List<Text>, is_ragged: Bool }
 
 // What a cell refers to.
@@ -70,7 +71,7 @@ pub fn read(bytes: [u8], columns: [Text], optional: [Text] = []) -> Sheet {
   var rows = List<Row>(), number = 1
   while next_row(edit reader, number + 1, is_utf8) {
     number += 1
-    if reader.row.all(cell => unicode.trim(cell).is_empty()) { continue }
+    if reader.row.all(fields.looks_empty) { continue }
     if rows.size == max_rows {
       fail error.new(413, "A sheet can have at most 10,000 rows.", code: "too_many_rows")
     }
@@ -82,7 +83,9 @@ pub fn read(bytes: [u8], columns: [Text], optional: [Text] = []) -> Sheet {
   Sheet { header, rows }
 }
 
-fn trimmed(cell: Str) -> Text { unicode.trim(cell) }
+fn trimmed(cell: Str) -> Text {
+  if fields.looks_empty(cell) { "" } else { unicode.trim(cell) }
+}
 
 // Bytes that aren't UTF-8 were replaced, so that their row can be found here.
 fn next_row(edit reader: csv.Reader, number: Int, is_utf8: Bool) -> Bool {

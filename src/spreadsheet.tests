@@ -57,14 +57,18 @@ test "only rows with something in them count toward the limit" {
   expect rows_in(full + "3") fails error.Error { status: 413, .. }
 }
 
+fn as_read(cell: Str) -> Text {
+  is_visible =
+    cell.chars.any(char => not char.is_space() and not unicode.is_default_ignorable(char))
+  if is_visible { unicode.trim(cell) } else { "" }
+}
+
 test "whatever a writer quotes is read back" (rows: List<(Text, Text)>) {
   var writer = csv.Writer.for_programs(','), expected = List<Text>()
   writer.write_row(["b", "a"])
   for at, (a, b) in rows {
     writer.write_row([b, a])
-    if not unicode.trim(a + b).is_empty() {
-      expected.push("{at + 2}:{unicode.trim(a)}|{unicode.trim(b)}")
-    }
+    if as_read(a + b) != "" { expected.push("{at + 2}:{as_read(a)}|{as_read(b)}") }
   }
 
   expect rows_in(writer.take_text()) == expected

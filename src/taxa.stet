@@ -23,7 +23,7 @@ pub type Rank = kingdom | phylum | subphylum | class | order | family | genus | 
 pub Rank is Json
 pub Rank is Row
 
-data TaxonFields is Json, Row { name: Name, rank: Rank, parent_id: Int? }
+data NewTaxon is Json { name: Name, rank: Rank, parent_id: Int? }
 pub data Taxon is Row { id: Id<Taxa>, name: Text, rank: Rank, parent_id: Int? }
 pub Taxon is Json { writes_null = true }
 
@@ -43,7 +43,7 @@ fn list_taxa(_: SignedIn<Text>, _: Only<Paging>, paging: Paging) -> Page<Taxon> 
   db.page<Taxon>(access.taxa(), "id", paging.page())
 }
 
-fn add_taxon(specialist: Specialist, edit tx: Tx, new: TaxonFields) -> Created<Taxon> {
+fn add_taxon(specialist: Specialist, edit tx: Tx, new: NewTaxon) -> Created<Taxon> {
   check_field(edit tx, "parent_id", new.parent_id)
   Created(row.required(tx.execute_one<Taxon>("""
     insert into {access.taxa_to_edit(specialist)} (name, rank, parent_id)
@@ -51,17 +51,25 @@ fn add_taxon(specialist: Specialist, edit tx: Tx, new: TaxonFields) -> Created<T
     """)))
 }
 
+// Only the parent may be sent as null.
+data Revision { name: Name?, rank: Rank, parent_id: Int?? }
+Revision is Json { null_is_none = false }
+
 fn revise_taxon(
   specialist: Specialist,
   edit tx: Tx,
   id: Int,
-  patch: http.Patch<TaxonFields>,
+  patch: http.Patch<Revision>,
 ) -> Taxon {
   taxa = access.taxa_to_edit(specialist)
-  taxon = patch.applied_to(error.found(tx.one<TaxonFields>("select * from {taxa} where id = {id}")))
-  check_field(edit tx, "parent_id", taxon.parent_id)
+  before = error.found(tx.find<Taxon>(taxa, id))
+  after =
+    patch.applied_to(Revision { name: none, rank: before.rank, parent_id: some(before.parent_id) })
+  parent_id: Int? = after.parent_id else none
+  check_field(edit tx, "parent_id", parent_id)
   row.required(tx.execute_one<Taxon>("""
-    update {taxa} set name = {taxon.name}, rank = {taxon.rank}, parent_id = {taxon.parent_id}
+    update {taxa}
+    set name = coalesce({after.name}, name), rank = {after.rank}, parent_id = {parent_id}
     where id = {id} returning *
     """))
 }
