@@ -363,7 +363,27 @@ test "a field sheet that would identify a specimen needs both roles" {
   })
 }
 
-// ## Cells that look empty
+// ## How cells are spelled
+test "slabs whose labels differ only in case, apostrophe or hyphen are logged once" {
+  with_quarry(team => {
+    labels = [
+      "Weiß 1",
+      "WEISS 1",
+      "ΟΔΟΣ",
+      "οδος",
+      "O'Hara 1",
+      "O\u{2bc}Hara 1",
+      "WQ-1",
+      "WQ\u{2014}1",
+    ]
+    expect log_named(team.lead, labels[..].map(label => "B,{label},1000,,,")) == "4, 0, 0, 0"
+    expect abundance(team.lead)[1] == "4000 0 0.00"
+    expect post_slab(team.lead, "weiss 1", 2, 1000).status() == 409
+    expect labels_at(team.lead, "/slabs?label=WEISS%201") == `"Weiß 1"`
+    expect log_named(team.lead, ["B,É1,1000,,,", "B,E1,1000,,,"]) == "2, 0, 0, 0"
+  })
+}
+
 test "a cell with just a zero-width space is empty, in both sheets" {
   with_quarry(team => {
     rows: List<Text> = ["A,W3,20000,\u{200b},,", "\u{200b},,,,,", "B,W4,100,4,\u{200b},\u{200b}"]
