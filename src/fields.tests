@@ -83,8 +83,17 @@ fn respelled(name: Str, edit rng: Rng) -> Text {
     plain = "{char}"
     ways: List<Text> = match char {
       ' ' => ["{char_that_is("White_Space", edit rng)}", " \u{a0}", "\u{2009} "]
-      '-' => ["-", "\u{2010}", "\u{2011}", "\u{2012}", "\u{2013}", "\u{2212}"]
-      '\'' => ["'", "\u{2018}", "\u{2019}"]
+      '-' => [
+        "-",
+        "\u{2010}",
+        "\u{2011}",
+        "\u{2012}",
+        "\u{2013}",
+        "\u{2014}",
+        "\u{2015}",
+        "\u{2212}",
+      ]
+      '\'' => ["'", "\u{2bc}", "\u{2018}", "\u{2019}"]
       else => [copy plain, unicode.upper(plain), unicode.lower(plain), unicode.nfd(plain)]
     }
 
@@ -105,7 +114,7 @@ test "no two records of a kind have names that read the same" (seed: sim.Seed) w
     ann = member_with_a_slab()
     var rng = random.new(seed)
     for kind in Named.all {
-      name = "Éloi's field Ö-12"
+      name = "Éloi's field Ö-12 Weiß ᾠδῆς ǰ"
       _ = created(ann.post(kind.path, kind.body(respelled(name, edit rng), 0)))
       other = created(ann.post(kind.path, kind.body("Other", 1)))
       for _ in 0..8 {
@@ -132,6 +141,12 @@ test "names that read differently are all taken, and kept as they were typed" wi
       "Pré\u{a0}13",
       "澄江",
       "凯里",
+      "Marrella",
+      "M\u{430}rrella",
+      "Ilık",
+      "Ilik",
+      "οδος",
+      "οδός",
     ]
     for kind in Named.all {
       for number, name in names {
@@ -148,6 +163,36 @@ test "a name that was stored before names had keys is kept, and counts as taken"
     sam = add_member("sam", [:specialist])
     expect sam.patch("/taxa/1", `{"rank":"species"}`).text_at("name") == "Ottoia\u{a0}prolifica"
     expect post_taxon(sam, "Ottoia prolifica", :species).text_at("code") == "name_taken"
+  })
+}
+
+// Returns those pairs of names that the database keeps apart.
+fn kept_apart(pairs: [(Text, Text)]) -> List<Text> {
+  (ones, others) = (pairs.map(pair => pair.0), pairs.map(pair => pair.1))
+  with db.Pool = db.new_pool(), db.Db = test_db.of_scene() {
+    db.all<Text>("""
+      select one || ' ' || other from unnest({ones}::text[], {others}::text[]) as pair (one, other)
+      where name_key(one) <> name_key(other)
+      """)
+  }
+}
+
+test "every letter reads the same as what Unicode folds it to" with scenarios {
+  var pairs = List<(Text, Text)>()
+  for code in 1..0x20000 {
+    letter = "{Char.of(u32(code)) else continue}"
+    if unicode.fold_full(letter) == letter { continue }
+    for name in [copy letter, "a{letter}", "{unicode.nfd(letter)}\u{301}"] {
+      pairs.push((name, unicode.fold_full(unicode.nfd(name))))
+    }
+  }
+
+  with_server(() => { expect pairs.size > 4_000 and kept_apart(pairs) == [] })
+}
+
+test "a dotted capital I reads the same as a plain one, as it always has" with scenarios {
+  with_server(() => {
+    expect kept_apart([("İzmir", "izmir"), ("İzmir", "IZMIR")]) == []
   })
 }
 
