@@ -41,6 +41,10 @@
 - Two names read the same if they differ only in case, in invisible characters, in the kind of space,
   hyphen or apostrophe, or in how a character is written, as with "ﬁ" and "fi", or "²" and "2".
   Accents count, and so do letters of another alphabet that happen to look alike.
+- Case goes by Unicode's full case folding, so "Weiß" reads as "WEISS". Also, "İ" reads as "i", and so
+  a dot that's put above an "i" doesn't count. The dotless "ı" is a letter of its own.
+- The hyphens are U+002D, U+2010 to U+2015 and U+2212. The apostrophes are U+0027, U+02BC, U+2018 and
+  U+2019. Other ways to write those, such as their full-width forms, count too.
 - A `label` in a query, or a sheet's cell, refers to nothing if it has over 1,000 characters.
 - Beds may touch or leave gaps, but can't overlap. Heights are within 10 km of the datum, and a
   slab is from 1 cm³ to 1,000 m³.

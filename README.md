@@ -34,10 +34,14 @@ The two halves are one specimen, so the last reply is:
     {"sample_size":1,"units":[{"name":"Great Marrella","bed_ids":[1],"base_mm":0,"top_mm":40,
     "identified":1,"unidentified":0,"observed_species":1,"expected_species":1.0000,"rank":1}]}
 
-If an upgrade stops at a migration with error 23505, two stored names read the same. Find them as
-below, in the table that the error names, and rename or delete one through the older build.
+If an upgrade stops at a migration with error 23505, two stored names read the same. No record is
+lost. Find them as below, in the table that the error names, and rename or delete one through the
+older build. Then upgrade again, before anyone sends a sheet, since those are slow until it's done.
 
-    select array_agg(id) from taxon group by name_key(name) having count(*) > 1
+    select array_agg(id) from slab group by name_key(label) having count(*) > 1
+
+Specimens have a `label` too. For beds and taxa write `name_key(name)`, and for schemes
+`author_id, name_key(name)`.
 
 ## Records
 Every request but `GET /healthz` needs a bearer token. Anyone on the team may read anything but the

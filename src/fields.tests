@@ -166,6 +166,35 @@ test "a name that was stored before names had keys is kept, and counts as taken"
   })
 }
 
+// The migrations of the build before case was folded and blank names were refused.
+fn older_steps() -> List<db.Step> { copy database.Migrations.steps[..20] }
+
+const old_slab: Sql = """
+  insert into account (name, roles) values ('Bo', '\{}');
+  insert into bed (name, base_mm, top_mm) values ('A', 0, 1);
+  insert into slab (label, bed_id, volume_cm3, logged_by) values ('Weiß 1', 1, 500, 1)
+  """
+
+test "a label that was stored before case was folded counts as taken" with scenarios {
+  test_db.run(main.main, older_steps(), inserts: [old_slab], () => {
+    expect post_slab(add_member("ann"), "WEISS 1", 1, 500).text_at("code") == "label_taken"
+  })
+}
+
+test "two stored labels that now read the same stop the upgrade, and can be found" with scenarios {
+  twin: Sql =
+    "insert into slab (label, bed_id, volume_cm3, logged_by) values ('WEISS 1', 1, 500, 1)"
+  test_db.run(main.main, older_steps(), autostart: false, inserts: [old_slab, twin], () => {
+    expect scenarios.start_command("").wait_for_exit(1m) == 2
+    expect test_db.rows("select label from slab order by id") == [["Weiß 1"], ["WEISS 1"]]
+
+    // As README.md says.
+    expect test_db.rows(
+      "select array_agg(id) from slab group by name_key(label) having count(*) > 1"
+    ) == [["\{1,2}"]]
+  })
+}
+
 // Returns those pairs of names that the database keeps apart.
 fn kept_apart(pairs: [(Text, Text)]) -> List<Text> {
   (ones, others) = (pairs.map(pair => pair.0), pairs.map(pair => pair.1))
@@ -230,6 +259,22 @@ test "no record can be given a blank name" (seed: sim.Seed) with scenarios {
   })
 }
 
+fn printable(codes: [Int]) -> List<Char> {
+  codes.filter_map(code => Char.of(u32(code))).filter(char => not char.is_unsafe_to_print())
+}
+
+test "the characters that look empty are just those that names ignore" with scenarios {
+  set_time_limit(2m)
+  blank = printable(List.filled_by(0x110000, code => code)).filter(char => looks_empty("{char}"))
+  with_server(() => {
+    ignored = test_db.rows("""
+      select code from generate_series(1, 1114111) code
+      where case when code not between 55296 and 57343 then name_key(chr(code)) = '' end
+      """)
+    expect printable(ignored.filter_map(row => row[0]?.to_int())) == blank
+  })
+}
+
 test "a sheet reads the same with blank text in its empty cells" (seed: sim.Seed) {
   var rng = random.new(seed), plain = "a,b", padded = "a,b"
   for _ in 0..5 {
@@ -253,7 +298,7 @@ const blank_records: Sql = """
 
 test "a blank name from an older build is listed, and can be corrected or deleted" with scenarios {
   is_corrected = each(true, false)
-  test_db.run(main.main, database.Migrations.steps[..20], inserts: [blank_records], () => {
+  test_db.run(main.main, older_steps(), inserts: [blank_records], () => {
     ann = add_member("ann")
     expect admin().get("/accounts").text_at("items.0.name") == "\u{200b}"
     expect ann.get("/reports/abundance").text_at("units.0.taxa.0.name") == "\u{200b}"
