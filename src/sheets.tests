@@ -399,6 +399,56 @@ test "a cell with just a zero-width space is empty, in both sheets" {
   })
 }
 
+// ## Corrected labels
+fn relabel(client: TestClient, path: Str, label: Str) {
+  expect client.patch(path, json.object().put("label", label).finish()).status() == 200
+}
+
+// Returns the error of each problem in a sheet that has to be refused.
+fn errors_in(client: TestClient, rows: [Text]) -> List<Text> {
+  reply = client.post("/sheets/field", "{field_header},taxon\n{rows.join("\n")}", :text)
+  json.decode<List<Problem>>(reply.json_at("problems")).map(problem => problem.error)
+}
+
+const first_labels: List<Text> = ["A,W1,1000,1,,Ottoia", "A,W1,1000,2,,", "A,W2,1000,,,"]
+
+fn log_and_correct(client: TestClient) {
+  expect log_named(client, first_labels) == "2, 2, 0, 1"
+  relabel(client, "/specimens/1", "11")
+  relabel(client, "/slabs/2", "W22")
+}
+
+test "a sheet that still has a corrected label is refused, and is told the new one" {
+  with_quarry(team => {
+    log_and_correct(team.lead)
+    before = records()
+    expect log_named(team.lead, first_labels) == "2 specimen, 4 slab"
+    errors = errors_in(team.lead, first_labels)
+    expect errors[0].contains("11") and errors[1].contains("W22")
+    expect records() == before and abundance(team.lead)[0] == "2000 2 1000.00"
+    expect listed(team.lead.get("/reports/abundance"), "units.0.taxa", ["name", "specimens"])
+      == [`"Ottoia" 1`]
+
+    expect log_named(team.lead, ["A,W1,1000,11,,Ottoia", "A,W1,1000,2,,", "A,W22,1000,,,"])
+      == "0, 0, 0, 0"
+  })
+}
+
+test "every earlier label is refused, until a record has it or its own is deleted" {
+  with_quarry(team => {
+    log_and_correct(team.lead)
+    relabel(team.lead, "/slabs/2", "W23")
+    rows: List<Text> = ["A,w2,1000,,,", "A,W22,1000,,,"]
+    expect log_named(team.lead, rows) == "2 slab, 3 slab"
+    expect errors_in(team.lead, rows).all(error => error.contains("W23"))
+
+    _ = created(post_slab(team.lead, "W2", 1, 500))
+    expect log_named(team.lead, ["A,W2,500,3,,"]) == "0, 1, 0, 0"
+    expect team.lead.delete("/slabs/2").status() == 204
+    expect log_named(team.lead, ["A,W22,1000,,,"]) == "1, 0, 0, 0"
+  })
+}
+
 // ## Limits
 fn full_sheet(bed: Str) -> List<Text> {
   List.filled_by(10_000, number => "{bed},S{number / 100},1000,{number},{number ^ 1}")
