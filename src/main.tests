@@ -5,7 +5,7 @@ import random { Rng }
 import sim
 import server/scenarios { Reply, TestClient }
 import ./helpers { add_member, put_other_half, test_keys, with_server }
-import ./model { Bed, FieldRow, Merge, Quarry, Scheme, Slab, Specimen, Taxon }
+import ./model { Bed, FieldRow, History, Merge, Quarry, Scheme, Slab, Specimen, Taxon }
 import ./rarefaction { Species }
 import ./taxa { Rank }
 
@@ -164,7 +164,7 @@ fn read_list<T: Json + Owned>(client: TestClient, path: Str, query: Str = "") ->
   records
 }
 
-fn read_quarry(client: TestClient) -> Quarry {
+fn read_quarry(client: TestClient, history: History) -> Quarry {
   var schemes = read_list<Scheme>(client, "/schemes")
   for id, edit scheme in schemes {
     scheme.merges = read_list<Merge>(client, "/schemes/{id}/merges")
@@ -176,6 +176,7 @@ fn read_quarry(client: TestClient) -> Quarry {
     taxa: read_list<Taxon>(client, "/taxa"),
     specimens: read_list<Specimen>(client, "/specimens"),
     schemes,
+    history,
   }
 }
 
@@ -230,7 +231,7 @@ fn check_reports(client: TestClient, quarry: Quarry, query: Str, merges: [Merge]
 }
 
 fn check_reads(client: TestClient, quarry: Quarry) {
-  expect read_quarry(client) == quarry
+  expect read_quarry(client, quarry.history) == quarry
   for wanted in [true, false] {
     expect read_list<Specimen>(client, "/specimens", "conflict={wanted}").keys()
       == quarry.specimens.keys()
@@ -330,7 +331,7 @@ fn send_field_sheet(write: Write, edit rng: Rng, edit quarry: Quarry, has_taxa: 
   first = counts_in(write.client.post("/sheets/field", sheet, :text), names)
   second = counts_in(write.client.post("/sheets/field", sheet, :text), names)
 
-  after = read_quarry(write.client)
+  after = read_quarry(write.client, quarry.history)
   var changed = copy quarry
   expected = changed.log_sheet(rows, write.account_id, after)
   expect first == expected.map(counts => copy counts[..names.size])
@@ -371,6 +372,7 @@ test "the server takes the writes that the model does, and reports the same" (se
     for step in 1..=200 {
       (member, verb) = (rng.below(team.size), verbs[rng.below(verbs.size)])
       write = Write { client: team[member], account_id: member + 1, verb, name: "Step {step}" }
+      quarry.note_labels()
       var changed = copy quarry
       if write_something(write, edit rng, edit changed) is some(reply) {
         if changed.keeps_the_rules() {

@@ -27,6 +27,15 @@ pub data Quarry {
   taxa: Map<Int, Taxon> = Map(),
   specimens: Map<Int, Specimen> = Map(),
   schemes: Map<Int, Scheme> = Map(),
+  history: History = History {},
+}
+
+// Every label that each id has had, which no list shows.
+pub data History { slabs: Set<(Int, Text)> = Set(), specimens: Set<(Int, Text)> = Set() }
+
+pub fn Quarry.note_labels(edit self) {
+  for id, slab in @slabs { @history.slabs.add((id, slab.label)) }
+  for id, specimen in @specimens { @history.specimens.add((id, specimen.label)) }
 }
 
 pub fn Quarry.pair(edit self, id: Int, other_id: Int) {
@@ -105,6 +114,10 @@ fn id_of<T>(records: Map<Int, T>, name: Str, name_of: fn(T) -> Text) -> Int? {
 pub fn Quarry.slab_id(self, label: Str) -> Int? { id_of(@slabs, label, slab => slab.label) }
 pub fn Quarry.specimen_id(self, label: Str) -> Int? { id_of(@specimens, label, half => half.label) }
 
+fn was_corrected<T>(records: Map<Int, T>, history: Set<(Int, Text)>, label: Str) -> Bool {
+  history.any(((id, earlier)) => records.has(id) and earlier.lower_ascii() == label.lower_ascii())
+}
+
 // A new record takes the id that it has in `numbered`, if it's there.
 pub fn Quarry.log_sheet(
   edit self,
@@ -115,12 +128,14 @@ pub fn Quarry.log_sheet(
   (slabs_before, specimens_before) = (@slabs.size, @specimens.size)
   for at, row in rows {
     bed_id = try id_of(@beds, row.bed, bed => bed.name)
+    if @slab_id(row.slab) is none and was_corrected(@slabs, @history.slabs, row.slab) { return none }
     slab_id = @slab_id(row.slab) else numbered.slab_id(row.slab) else (-1 - at)
     slab =
       @slabs.get_or_insert(slab_id, Slab { label: row.slab, bed_id, volume_cm3: row.volume_cm3 })
     if slab.bed_id != bed_id or slab.volume_cm3 != row.volume_cm3 { return none }
     if row.specimen.is_empty() { continue }
 
+    if @specimen_id(row.specimen) is none and was_corrected(@specimens, @history.specimens, row.specimen) { return none }
     id = @specimen_id(row.specimen) else numbered.specimen_id(row.specimen) else (-1 - at)
     specimen = @specimens.get_or_insert(id, Specimen { label: row.specimen, slab_id, logged_by })
     if specimen.slab_id != slab_id { return none }

@@ -449,6 +449,29 @@ test "every earlier label is refused, until a record has it or its own is delete
   })
 }
 
+test "an old label is put down to its own row and column, however it's spelled" {
+  with_quarry(team => {
+    _ = log(team.ann, season)
+    relabel(team.ann, "/slabs/1", "Weiß")
+    relabel(team.ann, "/slabs/1", "X1")
+    relabel(team.ann, "/specimens/3", "x1b")
+    cases: List<(Text, Text)> = [
+      ("A,W1,20000,1a,|B,WEISS,1,,|A,w\u{200b}1,0,,", "2 slab, 3 slab, 4 slab"),
+      ("A,W2,10000,1B,|A,N,1,1b,|Z,W1,1,,", "2 specimen, 3 specimen, 4 bed"),
+      ("A,W2,10000,y,1b", "2 other_half"),
+      // A slab's labels and a specimen's are apart.
+      ("A,1b,1,W1,", "1, 1, 0"),
+    ]
+    for (rows, problems) in cases { expect log(team.ann, [rows.replace("|", "\n")]) == problems }
+
+    relabel(team.ann, "/slabs/1", "W1")
+    expect log(team.ann, ["A,W1,20000,1a,"]) == "0, 0, 0"
+      and log(team.ann, ["A,X1,1,,"]) == "2 slab"
+    expect team.ann.delete("/specimens/3").status() == 204
+    expect log(team.ann, ["A,W2,10000,1b,"]) == "0, 1, 0"
+  })
+}
+
 // ## Limits
 fn full_sheet(bed: Str) -> List<Text> {
   List.filled_by(10_000, number => "{bed},S{number / 100},1000,{number},{number ^ 1}")
@@ -528,6 +551,22 @@ test "of a field sheet and a write that clashes with it, just one is taken" {
       expect outcomes[1] == if rival == :sends_a_sheet { "400" } else { "409" }
       expect outcomes[0] == "2, 2, 1" and first_row == `"W5""5"`
     }
+  })
+}
+
+test "a sheet that races with a correction logs nothing again" {
+  (path, problem) = each(("/slabs/3", "5 slab"), ("/specimens/4", "6 specimen"))
+  with_quarry(team => {
+    _ = log(team.ann, season)
+    outcomes = simulate(only: [], () => tasks.map_index(2, i => {
+      if i == 0 { return log(team.ann, season + ["B,W5,100,,"]) }
+      relabel(team.bo, path, "Corrected")
+      "corrected"
+    }))
+
+    expect outcomes[0] == problem or outcomes[0] == "1, 0, 0"
+    expect abundance(team.ann)
+      == ["50000 2 40.00", if outcomes[0] == problem { "5000 1 200.00" } else { "5100 1 196.08" }]
   })
 }
 

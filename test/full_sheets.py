@@ -20,10 +20,11 @@ FIELD = "/sheets/field"
 HEADER = "bed,slab,volume_cm3,specimen,other_half\n"
 
 
-def call(token, path, body=None):
+def call(token, path, body=None, method=None):
     is_sheet = isinstance(body, str)
     request = urllib.request.Request(
         os.environ["URL"] + path,
+        method=method,
         data=None if body is None else (body if is_sheet else json.dumps(body)).encode(),
         headers={
             "Authorization": f"Bearer {token}",
