@@ -30,6 +30,8 @@
 14. A sheet leaves only records that its sender could have made one request at a time.
 15. A field sheet adds, and never corrects. A sheet of identifications changes an existing taxon only
     with `replace=true`.
+16. A field sheet never logs a record a second time because its label was corrected, even when the
+    two race.
 
 ## Other rules
 - Names and labels have 1 to 100 characters, with no space at either end and no two plain spaces in
@@ -85,6 +87,8 @@
   later rows have to agree with them, and any row may name its specimen as an other half.
 - Where a row names an other half that a later row puts in another bed, the later row is the bad one:
   at `other_half` if it names the pair too, and otherwise at `bed`.
+- If several records have had a label, a sheet's error gives the present label of just one. A row with
+  an old slab label is listed at `slab`, unless its bed is unknown.
 - A field sheet's `taxon` identifies the row's own specimen, new or logged, and never its other half.
   A row is listed at `taxon` only if it's bad in no other column.
 - A field sheet takes the specialist role too only if it has no problems and would give a specimen a

@@ -101,6 +101,14 @@ A cell with only spaces and invisible characters counts as empty.
 
   Those records are `identified_by` the sender, who has to be a specialist too. From any other
   collector, a good sheet that would identify something gets 403, and none of it is taken.
+- **It doesn't add a record under a corrected label.** If a row would add a slab under a label that an
+  existing slab once had, that's a problem at `slab`, whose error gives the label that it has now.
+  Likewise at `specimen`. If you do mean a new record, add it by a single request, and sheets will
+  then refer to it as usual.
+
+  That has limits. An old sheet still brings back deleted records, separated pairs and withdrawn
+  identifications. And corrections that were made before the service began to keep earlier labels
+  aren't known. So make each such change in the spreadsheet too.
 - **Identifications** name specimens and taxa that exist. An empty `taxon` changes nothing. Changing
   an existing one is a problem unless you add `?replace=true`, which a field sheet doesn't take.
 - **A sheet is taken whole or not at all.** One with problems gets 400, with `code` as `bad_sheet`.

@@ -189,6 +189,20 @@ pub fn specimens_to_identify(_: Specialist) -> sql.Writable<Specimens, sql.Every
     """)
 }
 
+// ## Earlier labels
+// Only the database writes these, as a label is corrected.
+pub type EarlierSlabLabels {}
+EarlierSlabLabels is tables.Shared { name = "earlier_slab_label" }
+
+pub fn earlier_slab_labels() -> sql.Rows<EarlierSlabLabels> { EarlierSlabLabels.rows().read_only() }
+
+pub type EarlierSpecimenLabels {}
+EarlierSpecimenLabels is tables.Shared { name = "earlier_specimen_label" }
+
+pub fn earlier_specimen_labels() -> sql.Rows<EarlierSpecimenLabels> {
+  EarlierSpecimenLabels.rows().read_only()
+}
+
 // ## Schemes
 pub type Schemes {}
 Schemes is tables.Shared { name = "scheme" }

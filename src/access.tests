@@ -72,6 +72,8 @@ fn set_up_team(name: Str) -> Customer {
         [no_collector],
         "select id, label, slab_id, other_half_id, logged_by from specimen order by id",
       ),
+      ([no_collector], "select * from earlier_slab_label order by 1, 2"),
+      ([no_collector], "select * from earlier_specimen_label order by 1, 2"),
       ([no_specialist], "select * from taxon order by id"),
       ([no_specialist], "select * from identification_write order by specimen_id"),
       ([no_researcher], "select * from scheme order by id"),

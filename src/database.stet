@@ -277,5 +277,46 @@ pub Migrations is db.Schema {
       "fold_specimen_labels",
       "drop index specimen_label; alter index specimen_label_folded rename to specimen_label",
     ),
+    // These keep each label that a record has had, for as long as the record exists.
+    //
+    // A sheet may have begun before the record even took that label, and be about to add it. The
+    // `perform` reads where it would go, so that Postgres sees the clash and runs one of them
+    // again.
+    db.step(
+      "keep_earlier_slab_labels",
+      """
+        create table earlier_slab_label (
+          slab_id bigint not null references slab on delete cascade,
+          label text not null);
+        create unique index earlier_slab_label_key on earlier_slab_label (name_key(label), slab_id);
+        create index earlier_label_by_slab on earlier_slab_label (slab_id);
+        create function keep_slab_label() returns trigger language plpgsql as '
+          begin
+            insert into earlier_slab_label values (old.id, old.label) on conflict do nothing;
+            perform from slab where name_key(label) = name_key(old.label);
+            return null;
+          end';
+        create trigger relabeled after update of label on slab
+          for each row when (old.label <> new.label) execute function keep_slab_label()
+        """,
+    ),
+    db.step(
+      "keep_earlier_specimen_labels",
+      """
+        create table earlier_specimen_label (
+          specimen_id bigint not null references specimen on delete cascade,
+          label text not null);
+        create unique index earlier_specimen_label_key on earlier_specimen_label (name_key(label), specimen_id);
+        create index earlier_label_by_specimen on earlier_specimen_label (specimen_id);
+        create function keep_specimen_label() returns trigger language plpgsql as '
+          begin
+            insert into earlier_specimen_label values (old.id, old.label) on conflict do nothing;
+            perform from specimen where name_key(label) = name_key(old.label);
+            return null;
+          end';
+        create trigger relabeled after update of label on specimen
+          for each row when (old.label <> new.label) execute function keep_specimen_label()
+        """,
+    ),
   ]
 }

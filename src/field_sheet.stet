@@ -27,6 +27,10 @@ pub data Facts {
   taxon_of: Map<NameKey, Int> = Map(),
 }
 
+// Each takes a label that a record once had to the one that it has now. Another record may have
+// taken the old one since.
+pub data Corrections { slabs: Map<NameKey, Text>, specimens: Map<NameKey, Text> }
+
 // `facts` has what was logged and what the sheet adds. The new records are in the sheet's order,
 // each with its first spelling. None of it may be saved if there are problems.
 pub data Plan {
@@ -42,10 +46,12 @@ table Fault          | column: Column | reason: Str {
   unknown_bed        | :bed           | "This has to be the name of a bed."
   no_slab            | :slab          | "Every row needs a slab."
   bad_slab_label     | :slab          | "A label has 1 to 100 characters, with no stray spaces."
+  old_slab_label     | :slab          | "A slab once had this label, and it was corrected to"
   bad_volume         | :volume_cm3    | "A volume is a whole number from 1 to 1000000000."
   second_bed         | :bed           | "This slab already has a different bed."
   second_volume      | :volume_cm3    | "This slab already has a different volume."
   bad_specimen_label | :specimen      | "A label has 1 to 100 characters, with no stray spaces."
+  old_specimen_label | :specimen      | "A specimen once had this label, and it was corrected to"
   second_slab        | :slab          | "This specimen is already on a different slab."
   half_of_nothing    | :other_half    | "An other half needs a specimen in its row."
   unknown_half       | :other_half    | "That specimen isn't logged, and isn't in this sheet."
@@ -56,6 +62,14 @@ table Fault          | column: Column | reason: Str {
   unknown_taxon      | :taxon         | "No taxon has that name."
   taxon_of_nothing   | :taxon         | "A taxon needs a specimen in its row."
   second_taxon       | :taxon         | "This specimen already has a different taxon."
+}
+
+fn Fault.explained(self, entry: Entry, corrections: Corrections) -> Text {
+  match (self, entry.slab, entry.specimen) {
+    (:old_slab_label, some(slab), _) => "{@reason} \"{corrections.slabs[slab.key]}\"."
+    (:old_specimen_label, _, some(half)) => "{@reason} \"{corrections.specimens[half.key]}\"."
+    else => @reason
+  }
 }
 
 spec fn Facts.includes(self, earlier: Facts) -> Bool {
@@ -103,9 +117,15 @@ spec fn Entry.identifies(self, specimen: NameKey, taxon: Int) -> Bool {
   @specimen is some(own) and own.key == specimen and @taxon is :id(given) and given == taxon
 }
 
-pub fn plan(entries: [Entry], logged: Facts) -> Plan {
+pub fn plan(entries: [Entry], logged: Facts, corrections: Corrections) -> Plan {
   // Nothing that's logged is corrected, logged again, or given a second other half or taxon.
   claim result.only_adds_to(logged)
+
+  // Nor is a record logged again because its label was corrected.
+  claim if result.problems.is_empty() {
+    every slab, _ in result.new_slabs { not corrections.slabs.has(slab) }
+      and every specimen, _ in result.new_specimens { not corrections.specimens.has(specimen) }
+  }
 
   // A sheet is taken only if each row agrees with the records, and with every other row.
   claim if result.problems.is_empty() {
@@ -152,15 +172,15 @@ pub fn plan(entries: [Entry], logged: Facts) -> Plan {
     }
 
     // The rest of a bad row still counts, so that one fault doesn't hide or cause another's.
-    slab_fault = planned.add_slab(entry, logged)
-    specimen_fault = planned.add_specimen(entry, logged)
+    slab_fault = planned.add_slab(entry, logged, corrections)
+    specimen_fault = planned.add_specimen(entry, logged, corrections)
     pair_fault = planned.add_pair(entry, in_sheet)
     taxon_fault = planned.identify(entry)
     if (slab_fault else specimen_fault else pair_fault else taxon_fault) is some(fault) {
       planned.problems.push(Problem {
         row: entry.row,
         column: fault.column.name,
-        error: fault.reason,
+        error: fault.explained(entry, corrections),
       })
     }
   }
@@ -168,24 +188,29 @@ pub fn plan(entries: [Entry], logged: Facts) -> Plan {
   planned
 }
 
-fn Plan.add_slab(edit self, entry: Entry, logged: Facts) -> Fault? {
+fn Plan.add_slab(edit self, entry: Entry, logged: Facts, corrections: Corrections) -> Fault? {
   slab = entry.slab else return if entry.bed_id is none { :unknown_bed } else { :no_slab }
-  has_label = logged.bed_of.has(slab.key) or add_label(edit @new_slabs, slab)
+  is_logged = logged.bed_of.has(slab.key)
+  has_label = is_logged or add_label(edit @new_slabs, slab)
   bed_agrees = entry.bed_id is some(id) and settle(edit @facts.bed_of, slab.key, id)
   volume_agrees = entry.volume_cm3 is some(cm3) and settle(edit @facts.volume_of, slab.key, cm3)
 
   if entry.bed_id is none { return :unknown_bed }
+  if not is_logged and corrections.slabs.has(slab.key) { return :old_slab_label }
   if not bed_agrees { return :second_bed }
   if not has_label { return :bad_slab_label }
   if entry.volume_cm3 is none { return :bad_volume }
   if volume_agrees { none } else { :second_volume }
 }
 
-fn Plan.add_specimen(edit self, entry: Entry, logged: Facts) -> Fault? {
+fn Plan.add_specimen(edit self, entry: Entry, logged: Facts, corrections: Corrections) -> Fault? {
   specimen = try entry.specimen
-  has_label = logged.slab_of.has(specimen.key) or add_label(edit @new_specimens, specimen)
+  is_logged = logged.slab_of.has(specimen.key)
+  has_label = is_logged or add_label(edit @new_specimens, specimen)
   had_slab = @facts.slab_of.has(specimen.key)
-  if not settle(edit @facts.slab_of, specimen.key, try entry.slab?.key) { return :second_slab }
+  slab_agrees = settle(edit @facts.slab_of, specimen.key, try entry.slab?.key)
+  if not is_logged and corrections.specimens.has(specimen.key) { return :old_specimen_label }
+  if not slab_agrees { return :second_slab }
   if not has_label { return :bad_specimen_label }
 
   // An earlier row may have named it as an other half, before its bed was known.

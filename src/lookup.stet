@@ -82,3 +82,25 @@ pub fn specimens(edit tx: Tx, labels: Spellings) -> List<LoggedSpecimen> {
       where name_key(half.label) = sent.key limit 1) found
     """)
 }
+
+// These two take each key that's an earlier label of a record to the label which that has now.
+pub fn corrected_slabs(edit tx: Tx, labels: Spellings) -> Map<NameKey, Text> {
+  found = tx.all<Label>("""
+    select sent.key, found.spelling from unnest({labels.keys()}::text[]) as sent (key), lateral (
+      select (select slab.label from {access.slabs()} where slab.id = earlier.slab_id) as spelling
+      from {access.earlier_slab_labels()} earlier
+      where name_key(earlier.label) = sent.key limit 1) found
+    """)
+  Map.of(found, now => (now.key, now.spelling))
+}
+
+pub fn corrected_specimens(edit tx: Tx, labels: Spellings) -> Map<NameKey, Text> {
+  found = tx.all<Label>("""
+    select sent.key, found.spelling from unnest({labels.keys()}::text[]) as sent (key), lateral (
+      select (select half.label from {access.specimens()} half where half.id = earlier.specimen_id)
+        as spelling
+      from {access.earlier_specimen_labels()} earlier
+      where name_key(earlier.label) = sent.key limit 1) found
+    """)
+  Map.of(found, now => (now.key, now.spelling))
+}

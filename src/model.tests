@@ -128,14 +128,21 @@ pub fn Quarry.log_sheet(
   (slabs_before, specimens_before) = (@slabs.size, @specimens.size)
   for at, row in rows {
     bed_id = try id_of(@beds, row.bed, bed => bed.name)
-    if @slab_id(row.slab) is none and was_corrected(@slabs, @history.slabs, row.slab) { return none }
+    if @slab_id(row.slab) is none and was_corrected(@slabs, @history.slabs, row.slab) {
+      return none
+    }
+
     slab_id = @slab_id(row.slab) else numbered.slab_id(row.slab) else (-1 - at)
     slab =
       @slabs.get_or_insert(slab_id, Slab { label: row.slab, bed_id, volume_cm3: row.volume_cm3 })
     if slab.bed_id != bed_id or slab.volume_cm3 != row.volume_cm3 { return none }
     if row.specimen.is_empty() { continue }
 
-    if @specimen_id(row.specimen) is none and was_corrected(@specimens, @history.specimens, row.specimen) { return none }
+    if @specimen_id(row.specimen) is none
+        and was_corrected(@specimens, @history.specimens, row.specimen) {
+      return none
+    }
+
     id = @specimen_id(row.specimen) else numbered.specimen_id(row.specimen) else (-1 - at)
     specimen = @specimens.get_or_insert(id, Specimen { label: row.specimen, slab_id, logged_by })
     if specimen.slab_id != slab_id { return none }
