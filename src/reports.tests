@@ -277,9 +277,7 @@ test "changes that chance accounts for are listed from the bottom up" {
 test "a group matches its members in dissimilarity, but not in by_chance" {
   with_server(() => {
     ann = open_quarry()
-    arthropoda = created(post_taxon(ann, "Arthropoda", :phylum))
-    canadaspis = created(post_taxon(ann, "Canadaspis perfecta", :species, arthropoda))
-    expect ann.patch("/taxa/{marrella}", "\{\"parent_id\":{arthropoda}}").status() == 200
+    (arthropoda, canadaspis) = add_arthropods(ann)
     _ = dig_many(ann, "A", 0, [(marrella, 2), (canadaspis, 2)])
     _ = dig_many(ann, "B", 10, [(arthropoda, 4)])
     _ = dig_many(ann, "C", 20, [(marrella, 1), (ottoia, 3)])
@@ -321,6 +319,73 @@ test "comparisons show how many fossils are waiting, and leave them out of the s
       == `[{"name":"B","bed_ids":[2],"base_mm":10,"top_mm":20,"identified":1,"unidentified":5}]`
     expect report.json_at("changes.0.upper")
       == `{"name":"C","bed_ids":[3],"base_mm":20,"top_mm":30,"identified":2,"unidentified":0}`
+  })
+}
+
+// Adds the phylum Arthropoda, with Marrella and Canadaspis in it, and returns the two new ids.
+fn add_arthropods(client: TestClient) -> (Int, Int) {
+  arthropoda = created(post_taxon(client, "Arthropoda", :phylum))
+  expect client.patch("/taxa/{marrella}", "\{\"parent_id\":{arthropoda}}").status() == 200
+  (arthropoda, created(post_taxon(client, "Canadaspis perfecta", :species, arthropoda)))
+}
+
+test "turnover shows that a bed which hides a change is only vaguely named" {
+  with_server(() => {
+    ann = open_quarry()
+    (arthropoda, canadaspis) = add_arthropods(ann)
+    bottom = dig_many(ann, "A", 0, [(marrella, 100)])
+    top = dig_many(ann, "B", 10, [(arthropoda, 30)])
+    _ = dig_many(ann, "C", 20, [(canadaspis, 100)])
+    _ = dig_many(ann, "D", 30, [(canadaspis, 90), (ottoia, 10)])
+
+    hidden = ann.get("/reports/turnover?sample_size=30")
+    expect column(hidden, "changes", "lower.name") == `"C" "A" "B"`
+    expect column(hidden, "changes", "beyond_chance") == "0.0760 0.0000 0.0000"
+    expect column(hidden, "changes", "lower.vague") == "0 0 30"
+    expect column(hidden, "changes", "upper.vague") == "0 30 0"
+
+    seen = ann.get("/reports/turnover?sample_size=31")
+    expect figures(seen)[0] == "A to C: 1.0000 0.0562 0.9438"
+    expect column(seen, "changes.0.skipped", "vague") == "30"
+
+    scheme = new_scheme(ann, "Coarse")
+    _ = created(post_merge(ann, scheme, bottom, top))
+    merged = ann.get("/reports/diversity?sample_size=30&scheme_id={scheme}")
+    expect column(merged, "units", "identified") == "130 100 100"
+    expect column(merged, "units", "vague") == "30 0 0"
+  })
+}
+
+test "diversity shows that a bed whose score fell is mostly vaguely named" {
+  with_server(() => {
+    ann = open_quarry()
+    (arthropoda, _) = add_arthropods(ann)
+    species: List<Int?> =
+      List.filled_by(10, at => created(post_taxon(ann, "Species {at}", :species, arthropoda)))
+    _ = dig(ann, "A", 0, species + List.filled_by<Int?>(90, _ => none))
+    before = ann.get("/reports/diversity?sample_size=10")
+    expect column(before, "units", "vague") == "0"
+    expect column(before, "units", "expected_species") == "10.0000"
+
+    for scrap in 11..=100 {
+      expect put_identification(ann, scrap, arthropoda).status() == 200
+    }
+
+    after = ann.get("/reports/diversity?sample_size=10")
+    expect column(after, "units", "vague") == "90"
+    expect column(after, "units", "expected_species") == "1.3305"
+  })
+}
+
+test "a fossil with two halves is vague if what it counts as is above a species" {
+  with_server(() => {
+    ann = open_quarry()
+    (arthropoda, canadaspis) = add_arthropods(ann)
+    _ = dig(ann, "B", 0, [marrella, arthropoda, marrella, canadaspis])
+    for half in [1, 3] { expect put_other_half(ann, half, half + 1).status() == 200 }
+
+    report = ann.get("/reports/diversity?sample_size=10")
+    expect report.int_at("units.0.identified") == 2 and report.int_at("units.0.vague") == 1
   })
 }
 
