@@ -185,13 +185,14 @@ data Found { taxon_id: Int, specimens: Int }
 
 data Diversity is Json {
   identified: Int,
+  vague: Int,
   unidentified: Int,
   observed_species: Int,
   expected_species: Species?,
 }
 
 data Change is Json { lower: Counts, upper: Counts, skipped: List<Counts> }
-data Counts { bed_ids: List<Int>, identified: Int, unidentified: Int }
+data Counts { bed_ids: List<Int>, identified: Int, vague: Int, unidentified: Int }
 
 fn read_units<T: Json + Owned>(client: TestClient, report: Str) -> List<T> {
   json.decode<List<T>>(client.get("/reports/{report}").json_at("units"))
@@ -214,6 +215,7 @@ fn check_reports(client: TestClient, quarry: Quarry, query: Str, merges: [Merge]
     identified = fossils.filter_map(name => name)
     expect diversity[at] == Diversity {
       identified: identified.size,
+      vague: quarry.vague_among(fossils),
       unidentified: fossils.size - identified.size,
       observed_species: quarry.species_in(identified),
       expected_species: quarry.species_in_a_pair(identified),
@@ -226,6 +228,7 @@ fn check_reports(client: TestClient, quarry: Quarry, query: Str, merges: [Merge]
       fossils = quarry.fossils_in(unit.bed_ids)
       expect unit.unidentified == fossils.count(name => name is none)
       expect unit.identified + unit.unidentified == fossils.size
+      expect unit.vague == quarry.vague_among(fossils)
     }
   }
 }

@@ -238,6 +238,10 @@ pub fn Quarry.is_within(self, taxon: Int?, group: Int?) -> Bool {
   taxon == group or (taxon is some(id) and @is_within(@taxa[id].parent_id, group))
 }
 
+pub fn Quarry.vague_among(self, fossils: [Int?]) -> Int {
+  fossils.count(name => name is some(id) and Int(@taxa[id].rank) < Int(Rank.species))
+}
+
 pub fn Quarry.species_in(self, sample: [Int]) -> Int {
   @taxa.count(
     (id, _) => sample.has(id) and not sample.any(other => other != id and @is_within(other, id))

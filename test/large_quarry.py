@@ -122,6 +122,8 @@ def check_unit(quarry, bed_ids, abundance, diversity):
 
     total = specimens - named.pop(None, 0)
     assert (diversity["identified"], diversity["unidentified"]) == (total, specimens - total)
+    ranks = {taxon: rank for taxon, _, rank, _ in quarry.taxa}
+    assert diversity["vague"] == sum(named[taxon] for taxon in named if ranks[taxon] != "species")
     members = Counter()
     for taxon, count in named.items():
         members.update(dict.fromkeys(quarry.ancestors[taxon], count))
