@@ -32,6 +32,7 @@
     with `replace=true`.
 16. A field sheet never logs a record a second time because its label was corrected, even when the
     two race.
+17. A unit's `vague` is never above its `identified`, and counts two halves once.
 
 ## Other rules
 - Names and labels have 1 to 100 characters, with no space at either end and no two plain spaces in

@@ -32,7 +32,8 @@ that it answers to. Once it's up:
 The two halves are one specimen, so the last reply is:
 
     {"sample_size":1,"units":[{"name":"Great Marrella","bed_ids":[1],"base_mm":0,"top_mm":40,
-    "identified":1,"unidentified":0,"observed_species":1,"expected_species":1.0000,"rank":1}]}
+    "identified":1,"vague":0,"unidentified":0,"observed_species":1,"expected_species":1.0000,
+    "rank":1}]}
 
 If an upgrade stops at a migration with error 23505, two stored names read the same. No record is
 lost. Find them as below, in the table that the error names, and rename or delete one through the
@@ -141,7 +142,15 @@ A *unit* is a bed, or a merge if you add `scheme_id` to the query. Units are lis
 Diversity and turnover give each unit's `identified` and `unidentified` fossils. Only the first are
 scored, so a species that awaits its specialist in one unit can look like a change.
 
-Turnover has limits. It's no test of significance. A small unit's figure is still less sure than a
+They also give `vague`: how many of the identified fossils count as a taxon of any rank above species.
+**Check it before you trust a score,** since vague names can mislead in two ways:
+- They lower expected species, because they fill the sample and seldom add a species. A bed with one
+  each of ten arthropods scores 10.0000 at `sample_size=10`, but 1.3305 once its 90 unnamed scraps are
+  named as Arthropoda.
+- They can hide a change. A bed that's named only as Arthropoda matches any arthropods above and below
+  it, so neither boundary shows a change, even if those two beds have no species in common.
+
+Turnover has other limits. It's no test of significance. A small unit's figure is still less sure than a
 large one's. And a change can be hidden where one unit's names are much vaguer than the other's,
 since vague names lower `dissimilarity` but count as kinds of their own in `by_chance`.
 
@@ -162,6 +171,8 @@ Proved, for every call that returns:
   per cubic meter is against all of the unit's rock, and is right to the nearest hundredth.
 - Diversity and turnover give each unit's own identified and unidentified fossils, and abundance gives
   their sum.
+- A unit's `vague` is its fossils that count as one of the given groups, and is never above its
+  `identified`. That those groups are the taxa above species is only tested.
 - Expected species is within 0.00005 of the hypergeometric formula's exact value, plus about
   10⁻¹⁸ for each specimen at each rank. A sample of the whole unit gives the species that were seen.
 - A unit is unranked exactly when it has too few identified specimens. Otherwise its rank is 1 more

@@ -31,6 +31,9 @@ pub type Community {
   }
   claim @identified == specimens_within(@tallies, none)
 
+  // Each identified specimen is named as just one taxon.
+  claim @identified == @tallies.values().sum(tally => tally.named)
+
 pub fn Community.new() -> Community { Community {} }
 
 pub fn Community.specimens(self) -> Int { @identified + @unidentified }
@@ -39,6 +42,20 @@ pub fn Community.species(self) -> Int {
   claim result == @tallies.values().count(tally => tally.named > 0 and tally.members == 0)
 
   @tallies.values().count(tally => tally.adds_a_species())
+}
+
+// The specimens that were identified as one of `taxa`, and no more precisely.
+pub fn Community.named_as(self, taxa: Set<Int>) -> Int {
+  claim result
+    == @tallies.keys().sum(taxon => if taxa.has(taxon) { named_in(@tallies, taxon) } else { 0 })
+  claim 0 <= result <= @identified
+
+  var count = 0
+  for taxon, tally in @tallies {
+    if taxa.has(taxon) { count += tally.named }
+  }
+
+  count
 }
 
 pub spec fn named_in(tallies: Map<Int, Tally>, taxon: Int) -> Int {
@@ -144,6 +161,8 @@ pub fn Community.add(edit self, lineage: Lineage, count: Size) {
     }
 
     invariant @identified == specimens_within(@tallies, none) + if depth == 0 { count } else { 0 }
+    invariant @identified
+      == @tallies.values().sum(each => each.named) + if depth < lineage.size { count } else { 0 }
 
     parent: Int? = lineage.get(depth - 1)
     edit tally = @tallies.get_or_insert(taxon, Tally { parent, depth })

@@ -107,9 +107,11 @@ fn abundance(unit: Unit, taxa: Map<Int, Taxon>) -> UnitAbundance {
 data Comparison is http.Query { sample_size: SampleSize }
 data DiversityReport is Json { sample_size: Int, units: List<UnitDiversity> }
 
+// `vague` is how many of the identified fossils count as a group, and not as a species.
 data UnitDiversity {
   heading: Flat<Heading>,
   identified: Int,
+  vague: Int,
   unidentified: Int,
   observed_species: Int,
   expected_species: Species?,
@@ -127,14 +129,17 @@ fn report_diversity(
   wanted: Comparison,
 ) -> DiversityReport {
   census = Census.read(edit tx, view.scheme_id)
-  request.compute(() => diversity(census.units(), wanted.sample_size))
+  request.compute(
+    () => diversity(census.units(), taxa.groups_among(census.taxa), wanted.sample_size)
+  )
 }
 
-fn diversity(units: [Unit], sample_size: SampleSize) -> DiversityReport {
+fn diversity(units: [Unit], groups: Set<Int>, sample_size: SampleSize) -> DiversityReport {
   claim result.sample_size == sample_size and result.units.size == units.size
   claim every at, row in result.units {
     row.heading.value.is_of(units[at])
       and row.identified == units[at].community.identified
+      and row.vague == units[at].community.named_as(groups)
       and row.unidentified == units[at].community.unidentified
       and row.observed_species == units[at].community.species()
       and row.expected_species == rarefaction.expected_species(units[at].community, sample_size)
@@ -142,6 +147,7 @@ fn diversity(units: [Unit], sample_size: SampleSize) -> DiversityReport {
   }
 
   claim every row in result.units { (row.rank is none) == (row.identified < result.sample_size) }
+  claim every row in result.units { 0 <= row.vague <= row.identified }
 
   standings = ranking.standings(units, sample_size)
   DiversityReport {
@@ -149,6 +155,7 @@ fn diversity(units: [Unit], sample_size: SampleSize) -> DiversityReport {
     units: List.filled_by(units.size, at => UnitDiversity {
       heading: Flat(heading(units[at])),
       identified: units[at].community.identified,
+      vague: units[at].community.named_as(groups),
       unidentified: units[at].community.unidentified,
       observed_species: units[at].community.species(),
       expected_species: standings[at]?.species,
@@ -169,18 +176,21 @@ data Change {
   beyond_chance: Share,
 }
 
-data UnitCounts { heading: Flat<Heading>, identified: Int, unidentified: Int }
+data UnitCounts { heading: Flat<Heading>, identified: Int, vague: Int, unidentified: Int }
 
-spec fn UnitCounts.is_of(self, unit: Unit) -> Bool {
+spec fn UnitCounts.is_of(self, unit: Unit, groups: Set<Int>) -> Bool {
   @heading.value.is_of(unit)
     and @identified == unit.community.identified
+    and @vague == unit.community.named_as(groups)
+    and 0 <= @vague <= @identified
     and @unidentified == unit.community.unidentified
 }
 
-fn counts(unit: Unit) -> UnitCounts {
+fn counts(unit: Unit, groups: Set<Int>) -> UnitCounts {
   UnitCounts {
     heading: Flat(heading(unit)),
     identified: unit.community.identified,
+    vague: unit.community.named_as(groups),
     unidentified: unit.community.unidentified,
   }
 }
@@ -194,23 +204,23 @@ fn report_turnover(
   wanted: Comparison,
 ) -> TurnoverReport {
   census = Census.read(edit tx, view.scheme_id)
-  request.compute(() => changes(census.units(), wanted.sample_size))
+  request.compute(() => changes(census.units(), taxa.groups_among(census.taxa), wanted.sample_size))
 }
 
-fn changes(units: [Unit], sample_size: SampleSize) -> TurnoverReport {
+fn changes(units: [Unit], groups: Set<Int>, sample_size: SampleSize) -> TurnoverReport {
   proved require section.are_classified_alike(units)
 
   spec boundaries = turnover.boundaries(units, sample_size)
   claim result.sample_size == sample_size and result.changes.size == boundaries.size
   claim every at, change in result.changes {
     Boundary { lower, upper, dissimilarity, by_chance, beyond_chance } = boundaries[at]
-    change.lower.is_of(units[lower])
-      and change.upper.is_of(units[upper])
+    change.lower.is_of(units[lower], groups)
+      and change.upper.is_of(units[upper], groups)
       and change.dissimilarity == dissimilarity
       and change.by_chance == by_chance
       and change.beyond_chance == beyond_chance
       and change.skipped.size == upper - lower - 1
-      and every gap, skipped in change.skipped { skipped.is_of(units[lower + 1 + gap]) }
+      and every gap, skipped in change.skipped { skipped.is_of(units[lower + 1 + gap], groups) }
   }
 
   // Allowing for chance never invents a change, and never lets a lesser one come first.
@@ -224,9 +234,9 @@ fn changes(units: [Unit], sample_size: SampleSize) -> TurnoverReport {
   TurnoverReport {
     sample_size,
     changes: turnover.boundaries(units, sample_size).map(boundary => Change {
-      lower: counts(units[boundary.lower]),
-      upper: counts(units[boundary.upper]),
-      skipped: units[boundary.lower + 1..boundary.upper].map(unit => counts(unit)),
+      lower: counts(units[boundary.lower], groups),
+      upper: counts(units[boundary.upper], groups),
+      skipped: units[boundary.lower + 1..boundary.upper].map(unit => counts(unit, groups)),
       dissimilarity: boundary.dissimilarity,
       by_chance: boundary.by_chance,
       beyond_chance: boundary.beyond_chance,

@@ -314,11 +314,11 @@ test "comparisons show how many fossils are waiting, and leave them out of the s
     report = ann.get("/reports/turnover?sample_size=2")
     expect figures(report) == ["A to C: 1.0000 0.3333 0.6667"]
     expect report.json_at("changes.0.lower")
-      == `{"name":"A","bed_ids":[1],"base_mm":0,"top_mm":10,"identified":2,"unidentified":2}`
+      == `{"name":"A","bed_ids":[1],"base_mm":0,"top_mm":10,"identified":2,"vague":0,"unidentified":2}`
     expect report.json_at("changes.0.skipped")
-      == `[{"name":"B","bed_ids":[2],"base_mm":10,"top_mm":20,"identified":1,"unidentified":5}]`
+      == `[{"name":"B","bed_ids":[2],"base_mm":10,"top_mm":20,"identified":1,"vague":0,"unidentified":5}]`
     expect report.json_at("changes.0.upper")
-      == `{"name":"C","bed_ids":[3],"base_mm":20,"top_mm":30,"identified":2,"unidentified":0}`
+      == `{"name":"C","bed_ids":[3],"base_mm":20,"top_mm":30,"identified":2,"vague":0,"unidentified":0}`
   })
 }
 

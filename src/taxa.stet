@@ -39,6 +39,11 @@ pub fn taxonomy_of(taxa: [Taxon]) -> Taxonomy {
   Taxonomy(Map.of(taxa, taxon => (taxon.id.value, taxon.parent_id)))
 }
 
+// The ids of those whose rank is above species, whether or not they have members.
+pub fn groups_among(taxa: [Taxon]) -> Set<Int> {
+  Set.of(taxa.filter(taxon => taxon.rank != :species).map(taxon => taxon.id.value))
+}
+
 fn list_taxa(_: SignedIn<Text>, _: Only<Paging>, paging: Paging) -> Page<Taxon> {
   db.page<Taxon>(access.taxa(), "id", paging.page())
 }
