@@ -1,10 +1,7 @@
 # Notes
 
 ## Open questions about the spec
-- Should a collector who isn't a specialist be able to name fossils on a field sheet? The ticket for
-  the `taxon` column has the sender identify them, and says nothing of roles. That would break rules
-  7 and 14, so they're kept: such a sheet gets 403. For now, give the specialist role to those who
-  name fossils on sight, though it also lets them revise any identification and edit the taxa.
+None.
 
 ## Rules that must always hold
 1. The two halves of a fossil count as one specimen, and no half belongs to two fossils.
@@ -85,12 +82,14 @@
   in a row can refer to a record, but can't make one.
 - A row is compared with what's logged, or else with the first row that gave that fact. So of rows
   that give a slab 100, 200 and 100 cm³, only the second is bad. A bad row's other cells still count:
-  later rows have to agree with them, and any row may name its specimen as an other half.
+  later rows have to agree with them, and any row may name its specimen as an other half. But the
+  cells of a row with too many or too few don't count against other rows.
 - Where a row names an other half that a later row puts in another bed, the later row is the bad one:
   at `other_half` if it names the pair too, and otherwise at `bed`.
 - If several records have had a label, a sheet's error gives the present label of just one. A row with
   an old slab label is listed at `slab`, unless its bed is unknown.
 - A field sheet's `taxon` identifies the row's own specimen, new or logged, and never its other half.
   A row is listed at `taxon` only if it's bad in no other column.
-- A field sheet takes the specialist role too only if it has no problems and would give a specimen a
-  taxon. So any collector may send empty `taxon` cells, or ones that repeat what's recorded.
+- It takes a specialist to name fossils on a field sheet. The role is asked for only if the sheet has
+  no problems and would give a specimen a taxon. So any collector may send empty `taxon` cells, or
+  ones that repeat what's recorded.

@@ -194,6 +194,8 @@ Before a sheet is saved, a *plan* of its changes is made from its rows and the r
 to. Finding those records and saving the plan are only tested. Proved of the plan:
 - A field sheet doesn't add a slab or a specimen that's logged, pair a half that's logged as paired,
   or identify a specimen that has a taxon.
+- If it's taken, it adds no slab or specimen under a label that was found to be an earlier one.
+  Keeping and finding earlier labels are only tested.
 - If it's taken, each row's slab and specimen is already logged or is added. The row agrees with the
   records and the other rows on that slab's bed and volume, and that specimen's slab and other half.
 - It gives a specimen only a taxon that one of that specimen's own rows names. If it's taken, each row
@@ -219,14 +221,16 @@ Only tested:
   scheme.
 - Reading a sheet, finding its records and saving its plan, that a good sheet is taken, and which rows
   are listed as bad. Random sheets are each sent twice, and compared with the plain model.
-- That a sheet is taken whole or not at all in a race, and that full ones get through in time.
+- That in a race a sheet is taken whole or not at all, and doesn't log a corrected record again.
+- That full sheets get through in time, including runs of them in random shapes.
 - All three reports on 200,000 specimens, against exact arithmetic, or for `by_chance` a sum in
   floats. That script needs `psql`.
 - That the two formulas are the means over all possible samples and deals, by trying every one on
   small beds, and that the order of the records doesn't change turnover's figures.
 - That abundance lists the commonest taxa first, and none that weren't found.
 - That dissimilarity is what the best matching leaves over when some names are vague.
-- Which spellings of a name count as the same one, and finding a record by its label.
+- Which spellings of a name count as the same one, which text is blank, and finding a record by its
+  label.
 - That every report and list takes just its own parameters.
 - That each route asks for the right role, and that a member can't learn another's roles.
 - Tokens, retries, requests that race, and that random requests get no 500.
