@@ -51,17 +51,18 @@ def check_writes_beside_barren(token):
         assert sheet.result() == [ROWS, 0, 0]
 
 
-def check_after_a_lost_sheet(token):
-    """A first sheet that's rolled back leaves large tables, with statistics that say they're empty."""
+def check_after_a_lost_sheet(token, per_slab):
+    """Two tries that are rolled back leave large tables, whose statistics say they're empty."""
     stop_autovacuum()
     psql(f"""
         begin;
         insert into slab (label, bed_id, volume_cm3, logged_by)
-        select n, 1, 1000, 1 from generate_series(1, {ROWS}) n;
+        select n, 1, 1000, 1 from generate_series(1, {2 * ROWS}) n;
         insert into specimen (label, slab_id, logged_by) select label, id, 1 from slab;
         rollback;
         analyze slab, specimen""")
-    assert in_time(send, token, "after a lost sheet", FIELD, pairs("S")) == [ROWS, ROWS, ROWS // 2]
+    counts = in_time(send, token, "after a lost sheet", FIELD, pairs("S", per_slab))
+    assert counts == [ROWS // per_slab, ROWS, ROWS // 2]
 
 
 def draw_sheet(rng, prefix, specimens, logged_slabs):
@@ -98,8 +99,9 @@ def check_drawn_sheets(token, rng):
             psql(f"{rng.choice(['vacuum', 'analyze', 'vacuum analyze'])} slab, specimen")
 
 
-with empty_quarry() as token:
-    check_after_a_lost_sheet(token)
+for per_slab in [1, ROWS]:
+    with empty_quarry() as token:
+        check_after_a_lost_sheet(token, per_slab)
 
 rng = random.Random(os.environ.get("SEED", "3"))
 for _ in range(2):
