@@ -116,7 +116,7 @@ A cell with only spaces and invisible characters counts as empty.
   `problems` lists the first 100 bad rows, each with its `row` as the spreadsheet numbers it, a
   `column` or null, and an `error`. A bad header, or text that can't be read, is listed alone.
 
-A full field sheet took 1 to 4 seconds and full identifications under 1, with no specimens or 2
+A full field sheet took 1 to 5 seconds and full identifications under 1, with no specimens or 2
 million. A sheet that keeps clashing with other writes holds them back while it runs, for 10 seconds
 at most. If it still can't get through, it gets 503, and it's safe to send again. A large one also
 refreshes Postgres's statistics, so the server's database role has to own its tables.

@@ -318,5 +318,11 @@ pub Migrations is db.Schema {
           for each row when (old.label <> new.label) execute function keep_specimen_label()
         """,
     ),
+    // The condition is always true. It keeps Postgres from scanning this whole index to find an id,
+    // which it may do when there's just one slab, however many a lost sheet has left in it.
+    db.step(
+      "index_slabs_only_for_beds",
+      "drop index slab_by_bed; create index slab_by_bed on slab (bed_id, id) where bed_id is not null",
+    ),
   ]
 }
