@@ -171,8 +171,8 @@ Proved, for every call that returns:
   per cubic meter is against all of the unit's rock, and is right to the nearest hundredth.
 - Diversity and turnover give each unit's own identified and unidentified fossils, and abundance gives
   their sum.
-- A unit's `vague` is its fossils that count as one of the given groups, and is never above its
-  `identified`. That those groups are the taxa above species is only tested.
+- A unit's `vague` is the number of its fossils that count as a group, and is never above its
+  `identified`. Picking out the groups, as the taxa above species, is only tested.
 - Expected species is within 0.00005 of the hypergeometric formula's exact value, plus about
   10⁻¹⁸ for each specimen at each rank. A sample of the whole unit gives the species that were seen.
 - A unit is unranked exactly when it has too few identified specimens. Otherwise its rank is 1 more
