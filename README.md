@@ -69,9 +69,11 @@ accounts, and each write takes a role. A `?` marks what may be left out.
   filtered by `bed_id`, and specimens by `slab_id`, `taxon_id`, `identified` and `conflict`.
 - Both also take `label`, which lists the record whose label reads the same, if there is one.
 - `GET /specimens?identified=false` lists the records that have no name. `conflict=true` lists both
-  halves of each fossil whose halves have different names, neither of which lies within the other.
-- A list or a report refuses a parameter that it doesn't take, or one with an empty value, with 400
-  and its name in `field`. So for a first page, leave `after` out.
+  halves of each fossil whose halves have different names, neither of which lies within the other
+  as the taxa stand now.
+- A list, a report or a sheet's route refuses a parameter that it doesn't take, or one with an empty
+  value, with 400 and its name in `field`. So for a first page, leave `after` out. Other routes ignore
+  their query.
 - `GET /specimens/:id` shows both halves of a fossil, and the taxon that it's `counted_as`.
 - A write that's sent again within a day, with the same `Idempotency-Key` header, is done only once.
   The exception is asking for a token, which replaces the last one each time.
@@ -122,7 +124,8 @@ at most. If it still can't get through, it gets 503, and it's safe to send again
 refreshes Postgres's statistics, so the server's database role has to own its tables.
 
 ## Reports
-A *unit* is a bed, or a merge if you add `scheme_id` to the query. Units are listed from the bottom up.
+A *unit* is a bed, or one of a scheme's merges if you add its `scheme_id` to the query. Units are
+listed from the bottom up.
 
 - **`GET /reports/abundance`** gives each unit's specimens and `per_m3`, in all and for each taxon.
   A group's figure includes its members. `per_m3` is null if no rock has been split.
