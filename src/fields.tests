@@ -10,8 +10,8 @@ import ./database
 import ./main
 import ./spreadsheet
 import ./helpers {
-  add_member, admin, created, new_scheme, post_bed, post_slab, post_specimen, post_taxon, test_keys,
-  with_server,
+  add_member, admin, created, labels_at, new_scheme, post_bed, post_slab, post_specimen, post_taxon,
+  test_keys, with_server,
 }
 
 with Keys, keys.KeyChecks = test_keys()
@@ -324,11 +324,6 @@ test "a blank name from an older build is listed, and can be corrected or delete
 }
 
 // ## Finding a label
-fn labels_at(client: TestClient, path: Str) -> List<Text> {
-  page = client.get(path)
-  List.filled_by(page.int_at("items.size"), at => page.text_at("items.{at}.label"))
-}
-
 test "a label finds just the record that reads the same" (seed: sim.Seed) with scenarios {
   with_server(() => {
     ann = member_with_a_slab()
@@ -338,11 +333,11 @@ test "a label finds just the record that reads the same" (seed: sim.Seed) with s
       for name in ["{label}3", label] { _ = created(ann.post(kind.path, kind.body(name, 0))) }
 
       path = "{kind.path}?label={respelled(label, edit rng).percent_encode()}"
-      expect labels_at(ann, path) == [label]
-      expect labels_at(ann, "{path}&{filter}=1") == [label]
-      expect labels_at(ann, "{path}&{filter}=2").is_empty()
+      expect labels_at(ann, path) == json.quote(label)
+      expect labels_at(ann, "{path}&{filter}=1") == json.quote(label)
+      expect labels_at(ann, "{path}&{filter}=2") == ""
       for other in ["Éloi", "Eloi's field O-12", "%", " ", "\u{0}", "x".repeat(101)] {
-        expect labels_at(ann, "{kind.path}?label={other.percent_encode()}").is_empty()
+        expect labels_at(ann, "{kind.path}?label={other.percent_encode()}") == ""
       }
     }
   })

@@ -75,3 +75,20 @@ pub fn post_merge(client: TestClient, scheme_id: Int, bottom: Int, top: Int) -> 
   ends = body.put("bottom_bed_id", bottom).put("top_bed_id", top)
   client.post("/schemes/{scheme_id}/merges", ends.finish())
 }
+
+// Returns some fields of each item in a reply's list, as JSON with spaces between them.
+pub fn listed(reply: Reply, list: Str, fields: [Str]) -> List<Text> {
+  List.filled_by(
+    reply.int_at("{list}.size"),
+    at => fields.map(field => reply.json_at("{list}.{at}.{field}")).join(" "),
+  )
+}
+
+// The same for one field, with all the items on one line.
+pub fn column(reply: Reply, list: Str, field: Str) -> Text {
+  listed(reply, list, [field]).join(" ")
+}
+
+pub fn labels_at(client: TestClient, path: Str) -> Text {
+  column(client.get(path), "items", "label")
+}

@@ -4,8 +4,8 @@ import server/db
 import server/scenarios { Reply, TestClient }
 import server/test_db
 import ./helpers {
-  add_member, created, new_scheme, post_merge, post_bed, post_slab, post_specimen, post_taxon,
-  put_identification, put_other_half, test_keys, with_server,
+  add_member, column, created, listed, new_scheme, post_merge, post_bed, post_slab, post_specimen,
+  post_taxon, put_identification, put_other_half, test_keys, with_server,
 }
 
 with scenarios
@@ -109,13 +109,6 @@ test "two halves count as one specimen, under the more precise name" {
     expect ann.delete("/specimens/1/other_half").status() == 204
     expect ann.get("/reports/abundance").int_at("units.0.specimens") == 2
   })
-}
-
-// Returns one field of each item in a report's list, with spaces between them.
-fn column(report: Reply, list: Str, field: Str) -> Text {
-  List
-    .filled_by(report.int_at("{list}.size"), at => report.json_at("{list}.{at}.{field}"))
-    .join(" ")
 }
 
 test "beds are ranked at one sample size, and smaller ones are left unranked" {
@@ -234,15 +227,10 @@ test "a small bed's chance difference isn't listed ahead of a real change" {
   })
 }
 
-// Returns each change's units, dissimilarity, by_chance and beyond_chance.
 fn figures(report: Reply) -> List<Text> {
-  List.filled_by(report.int_at("changes.size"), at => {
-    names = ["lower", "upper"].map(side => report.text_at("changes.{at}.{side}.name"))
-    shares = ["dissimilarity", "by_chance", "beyond_chance"].map(
-      field => report.json_at("changes.{at}.{field}")
-    )
-    "{names.join(" to ")}: {shares.join(" ")}"
-  })
+  listed(report, "changes", [
+    "lower.name", "upper.name", "dissimilarity", "by_chance", "beyond_chance",
+  ])
 }
 
 test "a fossil's two halves are dealt as one specimen" {
@@ -251,7 +239,7 @@ test "a fossil's two halves are dealt as one specimen" {
     _ = dig(ann, "A", 0, [marrella, marrella])
     _ = dig(ann, "B", 10, [ottoia, ottoia])
     before = ann.get("/reports/turnover?sample_size=2")
-    expect figures(before) == ["A to B: 1.0000 0.3333 0.6667"]
+    expect figures(before) == [`"A" "B" 1.0000 0.3333 0.6667`]
 
     half = created(ann.post("/specimens", `{"label":"b","slab_id":1,"other_half_id":1}`))
     expect put_identification(ann, half, marrella).status() == 200
@@ -267,9 +255,9 @@ test "changes that chance accounts for are listed from the bottom up" {
     _ = dig(ann, "C", 20, [marrella])
     _ = dig(ann, "D", 30, [ottoia])
     expect figures(ann.get("/reports/turnover?sample_size=1")) == [
-      "A to B: 0.0000 0.3333 0.0000",
-      "B to C: 0.5000 0.6667 0.0000",
-      "C to D: 1.0000 1.0000 0.0000",
+      `"A" "B" 0.0000 0.3333 0.0000`,
+      `"B" "C" 0.5000 0.6667 0.0000`,
+      `"C" "D" 1.0000 1.0000 0.0000`,
     ]
   })
 }
@@ -282,7 +270,7 @@ test "a group matches its members in dissimilarity, but not in by_chance" {
     _ = dig_many(ann, "B", 10, [(arthropoda, 4)])
     _ = dig_many(ann, "C", 20, [(marrella, 1), (ottoia, 3)])
     expect figures(ann.get("/reports/turnover?sample_size=4"))
-      == ["B to C: 0.7500 0.4143 0.3357", "A to B: 0.0000 0.3429 0.0000"]
+      == [`"B" "C" 0.7500 0.4143 0.3357`, `"A" "B" 0.0000 0.3429 0.0000`]
   })
 }
 
@@ -295,7 +283,7 @@ test "a merge is pooled before it's dealt" {
     scheme = new_scheme(ann, "Coarse")
     _ = created(post_merge(ann, scheme, bottom, top))
     expect figures(ann.get("/reports/turnover?sample_size=30&scheme_id={scheme}"))
-      == ["Beds 1 to 2 to C: 0.0500 0.0126 0.0374"]
+      == [`"Beds 1 to 2" "C" 0.0500 0.0126 0.0374`]
   })
 }
 
@@ -312,7 +300,7 @@ test "comparisons show how many fossils are waiting, and leave them out of the s
     expect column(ranked, "units", "rank") == "1 null 1"
 
     report = ann.get("/reports/turnover?sample_size=2")
-    expect figures(report) == ["A to C: 1.0000 0.3333 0.6667"]
+    expect figures(report) == [`"A" "C" 1.0000 0.3333 0.6667`]
     expect report.json_at("changes.0.lower")
       == `{"name":"A","bed_ids":[1],"base_mm":0,"top_mm":10,"identified":2,"vague":0,"unidentified":2}`
     expect report.json_at("changes.0.skipped")
@@ -345,7 +333,7 @@ test "turnover shows that a bed which hides a change is only vaguely named" {
     expect column(hidden, "changes", "upper.vague") == "0 30 0"
 
     seen = ann.get("/reports/turnover?sample_size=31")
-    expect figures(seen)[0] == "A to C: 1.0000 0.0562 0.9438"
+    expect figures(seen)[0] == `"A" "C" 1.0000 0.0562 0.9438`
     expect column(seen, "changes.0.skipped", "vague") == "30"
 
     scheme = new_scheme(ann, "Coarse")

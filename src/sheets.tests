@@ -4,8 +4,8 @@ import tasks
 import server/scenarios { Reply, TestClient, anonymous }
 import server/test_db
 import ./helpers {
-  add_member, admin, created, post_bed, post_slab, post_specimen, post_taxon, put_identification,
-  put_other_half, test_keys, with_server,
+  add_member, admin, created, labels_at, listed, post_bed, post_slab, post_specimen, post_taxon,
+  put_identification, put_other_half, test_keys, with_server,
 }
 import ./spreadsheet { Problem }
 
@@ -56,19 +56,8 @@ fn records() -> Text {
   "{slab_rows} {test_db.rows("select xmin::text, specimen::text from specimen order by id")}"
 }
 
-fn listed(reply: Reply, list: Str, names: [Str]) -> List<Text> {
-  List.filled_by(
-    reply.int_at("{list}.size"),
-    at => names.map(name => reply.json_at("{list}.{at}.{name}")).join(" "),
-  )
-}
-
 fn abundance(client: TestClient) -> List<Text> {
   listed(client.get("/reports/abundance"), "units", ["volume_cm3", "specimens", "per_m3"])
-}
-
-fn labels_at(client: TestClient, path: Str) -> Text {
-  listed(client.get(path), "items", ["label"]).join(" ")
 }
 
 const season: List<Text> = [

@@ -4,7 +4,7 @@ import server/db
 import server/scenarios { TestClient }
 import server/test_db
 import ./helpers {
-  add_member, created, post_bed, post_slab, post_specimen, post_taxon, put_identification,
+  add_member, column, created, post_bed, post_slab, post_specimen, post_taxon, put_identification,
   put_other_half, test_keys, with_server,
 }
 
@@ -64,13 +64,6 @@ fn log_specimens(collector: TestClient, count: Int) {
   }
 }
 
-fn other_halves(client: TestClient) -> Text {
-  listed = client.get("/specimens")
-  List
-    .filled_by(listed.int_at("items.size"), at => listed.json_at("items.{at}.other_half_id"))
-    .join(" ")
-}
-
 test "two halves are paired with each other and with nothing else" {
   with_server(() => {
     ann = add_member("ann")
@@ -81,10 +74,10 @@ test "two halves are paired with each other and with nothing else" {
     expect put_other_half(ann, 3, 2).text_at("code") == "already_paired"
     expect put_other_half(ann, 3, 3).text_at("code") == "same_specimen"
     expect put_other_half(ann, 3, 9).text_at("field") == "other_half_id"
-    expect other_halves(ann) == "2 1 null"
+    expect column(ann.get("/specimens"), "items", "other_half_id") == "2 1 null"
 
     expect ann.delete("/specimens/2/other_half").status() == 204
-    expect other_halves(ann) == "null null null"
+    expect column(ann.get("/specimens"), "items", "other_half_id") == "null null null"
   })
 }
 
@@ -94,10 +87,10 @@ test "a half can be paired as it's logged, and outlasts the deletion of the othe
     log_specimens(ann, 1)
     expect ann.post("/specimens", `{"label":"b","slab_id":1,"other_half_id":1}`).status() == 201
     expect ann.post("/specimens", `{"label":"c","slab_id":1,"other_half_id":1}`).status() == 409
-    expect other_halves(ann) == "2 1"
+    expect column(ann.get("/specimens"), "items", "other_half_id") == "2 1"
 
     expect ann.delete("/specimens/1").status() == 204
-    expect other_halves(ann) == "null"
+    expect column(ann.get("/specimens"), "items", "other_half_id") == "null"
   })
 }
 
@@ -121,11 +114,6 @@ test "a fossil counts as what its halves agree on, and each keeps its own name" 
   })
 }
 
-fn listed_ids(client: TestClient, query: Str) -> List<Int> {
-  page = client.get("/specimens?{query}")
-  List.filled_by(page.int_at("items.size"), at => page.int_at("items.{at}.id"))
-}
-
 test "halves that disagree are listed, by the taxa as they stand now" {
   with_server(() => {
     ann = add_member("ann")
@@ -143,18 +131,19 @@ test "halves that disagree are listed, by the taxa as they stand now" {
       expect put_identification(ann, half, taxon).status() == 200
     }
 
-    expect listed_ids(ann, "conflict=true") == [1, 2, 3, 4]
-    expect listed_ids(ann, "conflict=false") == [5, 6, 7, 8, 9]
-    expect listed_ids(ann, "conflict=true&taxon_id={marrella}") == [1, 3]
-    expect listed_ids(ann, "conflict=false&identified=true&slab_id=1") == [5, 6, 7, 9]
-    expect listed_ids(ann, "identified=false") == [8]
+    expect column(ann.get("/specimens?conflict=true"), "items", "id") == "1 2 3 4"
+    expect column(ann.get("/specimens?conflict=false"), "items", "id") == "5 6 7 8 9"
+    expect column(ann.get("/specimens?conflict=true&taxon_id={marrella}"), "items", "id") == "1 3"
+    expect column(ann.get("/specimens?conflict=false&identified=true&slab_id=1"), "items", "id")
+      == "5 6 7 9"
+    expect column(ann.get("/specimens?identified=false"), "items", "id") == "8"
 
     next = ann.get("/specimens?conflict=true&limit=3").text_at("next")
-    expect listed_ids(ann, "conflict=true&limit=3&after={next}") == [4]
+    expect column(ann.get("/specimens?conflict=true&limit=3&after={next}"), "items", "id") == "4"
 
     phylum = created(post_taxon(ann, "Lobopodia", :phylum))
     expect ann.patch("/taxa/{marrella}", "\{\"parent_id\":{phylum}}").status() == 200
-    expect listed_ids(ann, "conflict=true") == [1, 2, 3, 4, 5, 6]
+    expect column(ann.get("/specimens?conflict=true"), "items", "id") == "1 2 3 4 5 6"
   })
 }
 
@@ -199,7 +188,8 @@ test "when two collectors claim the same half at once, only one pairs it" {
     log_specimens(team[0], 3)
     statuses = tasks.map_index(2, i => put_other_half(team[i], i + 1, 3).status())
     expect statuses.sorted() == [200, 409]
-    expect other_halves(team[0]) == if statuses[0] == 200 { "3 null 1" } else { "null 3 2" }
+    expect column(team[0].get("/specimens"), "items", "other_half_id")
+      == if statuses[0] == 200 { "3 null 1" } else { "null 3 2" }
   })
 }
 
@@ -220,7 +210,8 @@ test "if halves are paired just as one's slab is moved, only one of those is don
     }))
 
     expect statuses.sorted() == [200, 409]
-    expect other_halves(ann) == if statuses[0] == 200 { "2 1" } else { "null null" }
+    expect column(ann.get("/specimens"), "items", "other_half_id")
+      == if statuses[0] == 200 { "2 1" } else { "null null" }
   })
 }
 
