@@ -27,9 +27,13 @@ fn with_quarry(scene: fn(Team)) {
   })
 }
 
-// Returns a reply's counts, as in "4, 4, 1", or its problems, as in "3 bed, 5 null".
+// Returns those counts that a reply has, as in "4, 4, 1", or its problems, as in "3 bed, 5 null".
 fn outcome(reply: Reply, counts: [Str]) -> Text {
-  if reply.status() == 200 { return counts.map(name => reply.json_at(name)).join(", ") }
+  if reply.status() == 200 {
+    given = counts.filter(name => reply.body.contains(json.quote(name)))
+    return given.map(name => reply.json_at(name)).join(", ")
+  }
+
   if reply.status() != 400 { return "status {reply.status()}" }
 
   expect reply.text_at("code") == "bad_sheet"
@@ -39,15 +43,20 @@ fn outcome(reply: Reply, counts: [Str]) -> Text {
 }
 
 const field_header: Str = "bed,slab,volume_cm3,specimen,other_half"
+const taxon_header: Str = "bed,slab,volume_cm3,specimen,other_half,taxon"
+const field_counts: List<Str> = ["slabs_added", "specimens_added", "pairs_added", "identified"]
 
+// For a sheet that's written out whole, and not as a header and rows.
 fn send_field(client: TestClient, sheet: Str) -> Text {
-  outcome(client.post("/sheets/field", sheet, :text), [
-    "slabs_added", "specimens_added", "pairs_added",
-  ])
+  outcome(client.post("/sheets/field", sheet, :text), field_counts)
 }
 
-fn log(client: TestClient, rows: [Text]) -> Text {
-  send_field(client, "{field_header}\n{rows.join("\n")}")
+fn post_rows(client: TestClient, rows: [Text], header: Str = field_header) -> Reply {
+  client.post("/sheets/field", "{header}\n{rows.join("\n")}", :text)
+}
+
+fn log(client: TestClient, rows: [Text], header: Str = field_header) -> Text {
+  outcome(post_rows(client, rows, header), field_counts)
 }
 
 // `xmin` changes with every write to a row, even one that leaves its values alone.
@@ -232,16 +241,6 @@ test "identifications need a specialist, and take only replace" {
 }
 
 // ## A field sheet's taxon column
-fn send_named(client: TestClient, sheet: Str) -> Text {
-  outcome(client.post("/sheets/field", sheet, :text), [
-    "slabs_added", "specimens_added", "pairs_added", "identified",
-  ])
-}
-
-fn log_named(client: TestClient, rows: [Text]) -> Text {
-  send_named(client, "{field_header},taxon\n{rows.join("\n")}")
-}
-
 const named_season: List<Text> = [
   "A,W1,20000,1a,1b,Marrella", "A,W1,20000,2,,ottoia", "A,W2,10000,1b,,Arthropoda", "A,W3,20000,,,",
   "B,W4,5000,3,,",
@@ -249,7 +248,7 @@ const named_season: List<Text> = [
 
 test "a field sheet identifies the specimens that it logs" {
   with_quarry(team => {
-    expect log_named(team.lead, named_season) == "4, 4, 1, 3"
+    expect log(team.lead, named_season, taxon_header) == "4, 4, 1, 3"
     expect identifications(team.lead) == ["2 5", "4 5", "1 5", "null null"]
     diversity = team.lead.get("/reports/diversity?sample_size=2")
     expect listed(diversity, "units", ["identified", "unidentified", "expected_species", "rank"])
@@ -259,27 +258,28 @@ test "a field sheet identifies the specimens that it logs" {
 
 test "a field sheet identifies a logged specimen, and leaves the rest as they were" {
   with_quarry(team => {
-    _ = log_named(team.lead, named_season)
+    _ = log(team.lead, named_season, taxon_header)
     before = records()
-    expect log_named(team.lead, named_season) == "0, 0, 0, 0"
-    expect log_named(add_member("deputy"), named_season) == "0, 0, 0, 0" and records() == before
+    expect log(team.lead, named_season, taxon_header) == "0, 0, 0, 0"
+    expect log(add_member("deputy"), named_season, taxon_header) == "0, 0, 0, 0"
+      and records() == before
 
     rows: List<Text> = ["B,W4,5000,3,,Canadaspis", "B,W4,5000,3,,CANADASPIS", "A,W1,20000,2,,"]
-    expect log_named(team.lead, rows) == "0, 0, 0, 1"
+    expect log(team.lead, rows, taxon_header) == "0, 0, 0, 1"
     expect identifications(team.lead) == ["2 5", "4 5", "1 5", "3 5"]
   })
 }
 
 test "a field sheet with bad names lists them all, and logs nothing" {
   with_quarry(team => {
-    _ = log_named(team.lead, named_season)
+    _ = log(team.lead, named_season, taxon_header)
     before = records()
     rows: List<Text> = [
       "A,W5,100,5,,Marrella", "A,W5,100,6,,Otoia", "A,W5,100,5,,Canadaspis",
       "A,W1,20000,2,,Marrella", "A,W6,100,,,Ottoia", "Z,W7,100,7,,Otoia",
     ]
     for sender in [team.lead, team.ann] {
-      expect log_named(sender, rows) == "3 taxon, 4 taxon, 5 taxon, 6 taxon, 7 bed"
+      expect log(sender, rows, taxon_header) == "3 taxon, 4 taxon, 5 taxon, 6 taxon, 7 bed"
     }
 
     expect records() == before
@@ -288,7 +288,7 @@ test "a field sheet with bad names lists them all, and logs nothing" {
 
 test "a bad name is put down to its own row, unless that has another fault" {
   with_quarry(team => {
-    _ = log_named(team.lead, named_season)
+    _ = log(team.lead, named_season, taxon_header)
     cases: List<(Text, Text)> = [
       ("A,N,1,x,,\0|A,N,1,x,,{"y".repeat(1001)}|A,N,1,x,,Ottoia", "2 taxon, 3 taxon"),
       (
@@ -303,18 +303,19 @@ test "a bad name is put down to its own row, unless that has another fault" {
       ("A,W1,20000,1a,,Arthropoda|A,W2,10000,1b,,Marrella", "2 taxon, 3 taxon"),
     ]
     for (rows, problems) in cases {
-      expect log_named(team.lead, [rows.replace("|", "\n")]) == problems
+      expect log(team.lead, [rows.replace("|", "\n")], taxon_header) == problems
     }
   })
 }
 
 test "a row's taxon says nothing of its other half" {
   with_quarry(team => {
-    expect log_named(team.lead, ["A,W1,100,1a,1b,Marrella", "A,W1,100,1b,,"]) == "1, 2, 1, 1"
+    expect log(team.lead, ["A,W1,100,1a,1b,Marrella", "A,W1,100,1b,,"], taxon_header)
+      == "1, 2, 1, 1"
     expect identifications(team.lead) == ["2 5", "null null"]
     expect team.lead.get("/specimens/2").int_at("counted_as") == 2
 
-    expect log_named(team.lead, ["A,W1,100,1b,,Canadaspis"]) == "0, 0, 0, 1"
+    expect log(team.lead, ["A,W1,100,1b,,Canadaspis"], taxon_header) == "0, 0, 0, 1"
     expect team.lead.get("/specimens/2").int_at("counted_as") == 1
     expect labels_at(team.lead, "/specimens?conflict=true") == `"1a" "1b"`
   })
@@ -322,12 +323,12 @@ test "a row's taxon says nothing of its other half" {
 
 test "the taxon column may be anywhere, and only a sheet that has it is told what it identified" {
   with_quarry(team => {
-    expect send_named(team.lead, "taxon,{field_header}") == "0, 0, 0, 0"
-    expect send_named(team.lead, "taxon,{field_header}\nOttoia,A,W1,100,1,") == "1, 1, 0, 1"
+    expect send_field(team.lead, "taxon,{field_header}") == "0, 0, 0, 0"
+    expect send_field(team.lead, "taxon,{field_header}\nOttoia,A,W1,100,1,") == "1, 1, 0, 1"
     expect team.lead.post("/sheets/field", field_header, :text).body
       == `{"slabs_added":0,"specimens_added":0,"pairs_added":0}`
-    expect send_named(team.lead, "taxon,{field_header},taxon") == "1 taxon"
-    expect send_named(team.lead, "notes,{field_header}") == "1 notes"
+    expect send_field(team.lead, "taxon,{field_header},taxon") == "1 taxon"
+    expect send_field(team.lead, "notes,{field_header}") == "1 notes"
 
     reply = team.lead.post("/sheets/field?replace=true", "taxon,{field_header}", :text)
     expect reply.status() == 400 and reply.text_at("field") == "replace"
@@ -338,16 +339,16 @@ test "a field sheet that would identify a specimen needs both roles" {
   with_quarry(team => {
     empty = records()
     for sender in [team.ann, team.sam] {
-      expect log_named(sender, named_season) == "status 403" and records() == empty
+      expect log(sender, named_season, taxon_header) == "status 403" and records() == empty
     }
 
-    _ = log_named(team.lead, named_season)
-    expect log_named(team.ann, named_season + ["B,W5,100,4,,"]) == "1, 1, 0, 0"
+    _ = log(team.lead, named_season, taxon_header)
+    expect log(team.ann, named_season + ["B,W5,100,4,,"], taxon_header) == "1, 1, 0, 0"
     expect identifications(team.ann) == ["2 5", "4 5", "1 5", "null null", "null null"]
 
     before = records()
     expect admin().put("/accounts/5/roles", `{"roles":["collector","researcher"]}`).status() == 200
-    reply = team.lead.post("/sheets/field", "{field_header},taxon\nB,W4,5000,3,,Ottoia", :text)
+    reply = post_rows(team.lead, ["B,W4,5000,3,,Ottoia"], taxon_header)
     expect reply.status() == 403 and reply.text_at("code") == "needs_role" and records() == before
   })
 }
@@ -365,25 +366,26 @@ test "slabs whose labels differ only in case, apostrophe or hyphen are logged on
       "WQ-1",
       "WQ\u{2014}1",
     ]
-    expect log_named(team.lead, labels[..].map(label => "B,{label},1000,,,")) == "4, 0, 0, 0"
+    expect log(team.lead, labels[..].map(label => "B,{label},1000,,,"), taxon_header)
+      == "4, 0, 0, 0"
     expect abundance(team.lead)[1] == "4000 0 0.00"
     expect post_slab(team.lead, "weiss 1", 2, 1000).status() == 409
     expect labels_at(team.lead, "/slabs?label=WEISS%201") == `"Weiß 1"`
-    expect log_named(team.lead, ["B,É1,1000,,,", "B,E1,1000,,,"]) == "2, 0, 0, 0"
+    expect log(team.lead, ["B,É1,1000,,,", "B,E1,1000,,,"], taxon_header) == "2, 0, 0, 0"
   })
 }
 
 test "a cell with just a zero-width space is empty, in both sheets" {
   with_quarry(team => {
     rows: List<Text> = ["A,W3,20000,\u{200b},,", "\u{200b},,,,,", "B,W4,100,4,\u{200b},\u{200b}"]
-    expect log_named(team.lead, rows) == "2, 1, 0, 0"
+    expect log(team.lead, rows, taxon_header) == "2, 1, 0, 0"
     expect abundance(team.lead)[0] == "20000 0 0.00"
-    expect log_named(team.lead, ["A,\u{200b},5,,,", "A,W3,20000,\u{200b},,Ottoia"])
+    expect log(team.lead, ["A,\u{200b},5,,,", "A,W3,20000,\u{200b},,Ottoia"], taxon_header)
       == "2 slab, 3 taxon"
 
     before = records()
     expect identify(team.sam, ["4,\u{200b}"]) == "0, 0" and records() == before
-    expect log_named(team.lead, ["B,W4,100,4,,Otto\u{200b}ia"]) == "0, 0, 0, 1"
+    expect log(team.lead, ["B,W4,100,4,,Otto\u{200b}ia"], taxon_header) == "0, 0, 0, 1"
     expect identifications(team.lead) == ["4 5"]
   })
 }
@@ -395,14 +397,14 @@ fn relabel(client: TestClient, path: Str, label: Str) {
 
 // Returns the error of each problem in a sheet that has to be refused.
 fn errors_in(client: TestClient, rows: [Text]) -> List<Text> {
-  reply = client.post("/sheets/field", "{field_header},taxon\n{rows.join("\n")}", :text)
+  reply = post_rows(client, rows, taxon_header)
   json.decode<List<Problem>>(reply.json_at("problems")).map(problem => problem.error)
 }
 
 const first_labels: List<Text> = ["A,W1,1000,1,,Ottoia", "A,W1,1000,2,,", "A,W2,1000,,,"]
 
 fn log_and_correct(client: TestClient) {
-  expect log_named(client, first_labels) == "2, 2, 0, 1"
+  expect log(client, first_labels, taxon_header) == "2, 2, 0, 1"
   relabel(client, "/specimens/1", "11")
   relabel(client, "/slabs/2", "W22")
 }
@@ -411,14 +413,14 @@ test "a sheet that still has a corrected label is refused, and is told the new o
   with_quarry(team => {
     log_and_correct(team.lead)
     before = records()
-    expect log_named(team.lead, first_labels) == "2 specimen, 4 slab"
+    expect log(team.lead, first_labels, taxon_header) == "2 specimen, 4 slab"
     errors = errors_in(team.lead, first_labels)
     expect errors[0].contains("11") and errors[1].contains("W22")
     expect records() == before and abundance(team.lead)[0] == "2000 2 1000.00"
     expect listed(team.lead.get("/reports/abundance"), "units.0.taxa", ["name", "specimens"])
       == [`"Ottoia" 1`]
 
-    expect log_named(team.lead, ["A,W1,1000,11,,Ottoia", "A,W1,1000,2,,", "A,W22,1000,,,"])
+    expect log(team.lead, ["A,W1,1000,11,,Ottoia", "A,W1,1000,2,,", "A,W22,1000,,,"], taxon_header)
       == "0, 0, 0, 0"
   })
 }
@@ -428,13 +430,13 @@ test "every earlier label is refused, until a record has it or its own is delete
     log_and_correct(team.lead)
     relabel(team.lead, "/slabs/2", "W23")
     rows: List<Text> = ["A,w2,1000,,,", "A,W22,1000,,,"]
-    expect log_named(team.lead, rows) == "2 slab, 3 slab"
+    expect log(team.lead, rows, taxon_header) == "2 slab, 3 slab"
     expect errors_in(team.lead, rows).all(error => error.contains("W23"))
 
     _ = created(post_slab(team.lead, "W2", 1, 500))
-    expect log_named(team.lead, ["A,W2,500,3,,"]) == "0, 1, 0, 0"
+    expect log(team.lead, ["A,W2,500,3,,"], taxon_header) == "0, 1, 0, 0"
     expect team.lead.delete("/slabs/2").status() == 204
-    expect log_named(team.lead, ["A,W22,1000,,,"]) == "1, 0, 0, 0"
+    expect log(team.lead, ["A,W22,1000,,,"], taxon_header) == "1, 0, 0, 0"
   })
 }
 
@@ -483,11 +485,11 @@ test "a full field sheet is taken with all of its names, or not at all" {
   with_quarry(team => {
     rows = full_sheet("A").map(row => "{row},Marrella")
     before = records()
-    expect log_named(team.lead, rows[..9999] + [rows[9999].replace("Marrella", "Otoia")])
+    expect log(team.lead, rows[..9999] + [rows[9999].replace("Marrella", "Otoia")], taxon_header)
       == "10001 taxon"
     expect records() == before
 
-    expect log_named(team.lead, rows) == "100, 10000, 5000, 10000"
+    expect log(team.lead, rows, taxon_header) == "100, 10000, 5000, 10000"
     expect listed(team.lead.get("/reports/abundance"), "units.0.taxa", ["name", "specimens"])
       == [`"Arthropoda" 5000`, `"Marrella" 5000`]
   })
@@ -520,7 +522,7 @@ fn Rival.write(self, client: TestClient) -> Reply {
     :logs_the_specimen => post_specimen(client, "6", 4)
     :pairs_the_half => put_other_half(client, 4, 5)
     :moves_the_half => client.patch("/slabs/4", `{"bed_id":1}`)
-    :sends_a_sheet => client.post("/sheets/field", "{field_header}\nA,w6,100,,", :text)
+    :sends_a_sheet => post_rows(client, ["A,w6,100,,"])
   }
 }
 
@@ -600,7 +602,7 @@ test "a field sheet that races with a specialist is taken with its names, or not
     _ = log(team.ann, ["A,W1,100,1,", "A,W1,100,2,"])
     outcomes = simulate(only: [], () => tasks.map_index(2, i => {
       if i == 0 {
-        log_named(team.lead, ["A,W2,100,3,,Canadaspis", "A,W1,100,2,,Ottoia"])
+        log(team.lead, ["A,W2,100,3,,Canadaspis", "A,W1,100,2,,Ottoia"], taxon_header)
       } else {
         "{rival.write(team.tess).status()}"
       }
