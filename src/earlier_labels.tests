@@ -2,9 +2,9 @@
 import json
 import keys
 import server/scenarios { TestClient }
-import ./helpers { created, listed, post_slab, test_keys }
+import ./helpers { created, labels_at, listed, post_slab, test_keys }
 import ./sheet_helpers {
-  abundance, log, post_rows, records, relabel, season, taxon_header, with_quarry,
+  abundance, identify, log, post_rows, records, relabel, season, taxon_header, with_quarry,
 }
 import ./spreadsheet { Problem }
 
@@ -76,5 +76,30 @@ test "an old label is put down to its own row and column, however it's spelled" 
       and log(team.ann, ["A,X1,1,,"]) == "2 slab"
     expect team.ann.delete("/specimens/3").status() == 204
     expect log(team.ann, ["A,W2,10000,1b,"]) == "0, 1, 0"
+  })
+}
+
+test "slabs that swapped labels go by their present ones" {
+  with_quarry(team => {
+    _ = log(team.lead, ["A,W1,1000,,,", "A,W2,2000,,,"], taxon_header)
+    relabel(team.lead, "/slabs/1", "X")
+    relabel(team.lead, "/slabs/2", "W1")
+    relabel(team.lead, "/slabs/1", "W2")
+    expect log(team.lead, ["A,W1,2000,,,", "A,W2,1000,,,"], taxon_header) == "0, 0, 0, 0"
+
+    rows: List<Text> = ["A,W1,1000,,,", "A,X,1000,,,"]
+    expect log(team.lead, rows, taxon_header) == "2 volume_cm3, 3 slab"
+    expect errors_in(team.lead, rows)[1]
+      == `A slab once had this label, and it was corrected to "W2".`
+  })
+}
+
+test "identifications and searches know a specimen only by its present label" {
+  with_quarry(team => {
+    _ = log(team.lead, ["A,W1,1000,1,,Ottoia"], taxon_header)
+    relabel(team.lead, "/specimens/1", "11")
+    expect identify(team.lead, ["1,Ottoia"]) == "2 specimen"
+    expect labels_at(team.lead, "/specimens?label=1") == ""
+    expect identify(team.lead, ["11,Ottoia"]) == "0, 0"
   })
 }

@@ -106,6 +106,26 @@ test "each fault is put down to its own row and column" {
   })
 }
 
+test "the cells of a row with too many don't count against other rows" {
+  with_quarry(team => {
+    empty = records()
+    expect log(team.lead, ["A,W5,100,7,,,note", "A,W5,200,8,,"], taxon_header) == "2 null"
+    expect log(team.lead, ["A,W5,200,8,7,", "A,W5,200,7,,,note"], taxon_header) == "3 null"
+    expect records() == empty
+  })
+}
+
+test "a volume is written in digits alone" {
+  with_quarry(team => {
+    for volume in ["1 000", "+5"] {
+      expect log(team.lead, ["A,W1,{volume},,,"], taxon_header) == "2 volume_cm3"
+    }
+
+    expect log(team.lead, ["A,W1,007,,,"], taxon_header) == "1, 0, 0, 0"
+    expect listed(team.lead.get("/slabs"), "items", ["volume_cm3"]) == ["7"]
+  })
+}
+
 // ## The taxon column
 const named_season: List<Text> = [
   "A,W1,20000,1a,1b,Marrella", "A,W1,20000,2,,ottoia", "A,W2,10000,1b,,Arthropoda", "A,W3,20000,,,",

@@ -1,7 +1,9 @@
 import keys
 import server/scenarios
 import ./helpers { labels_at, listed, test_keys }
-import ./sheet_helpers { identifications, identify, log, records, season, with_quarry }
+import ./sheet_helpers {
+  identifications, identify, log, outcome, records, season, taxon_header, with_quarry,
+}
 
 with scenarios
 with Keys, keys.KeyChecks = test_keys()
@@ -43,6 +45,29 @@ test "a sheet replaces a taxon only when it's asked to" {
       ["2,Marrella", "2,Canadaspis", "99,Ottoia", "3,Otoia"],
       "?replace=true",
     ) == "3 taxon, 4 specimen, 5 taxon"
+  })
+}
+
+test "a long sheet has to ask too, even if only its last row replaces a taxon" {
+  with_quarry(team => {
+    finds = List.filled_by(200, number => "A,W1,1000,s{number},,Marrella")
+    expect log(team.lead, finds, taxon_header) == "1, 200, 0, 200"
+
+    revision = List.filled_by(199, number => "s{number},Marrella") + ["s199,Ottoia"]
+    expect identify(team.lead, revision) == "201 taxon"
+    expect labels_at(team.lead, "/specimens?taxon_id=4") == ""
+
+    expect identify(team.lead, revision, "?replace=true") == "0, 1"
+    expect labels_at(team.lead, "/specimens?taxon_id=4") == `"s199"`
+  })
+}
+
+test "identifications may have their columns in either order" {
+  with_quarry(team => {
+    _ = log(team.lead, ["A,W1,1000,1,,", "A,W1,1000,2,,"], taxon_header)
+    reply = team.lead.post("/sheets/identifications", "taxon,specimen\nOttoia,1\nMarrella,2", :text)
+    expect outcome(reply, ["identified", "replaced"]) == "2, 0"
+    expect identifications(team.lead) == ["4 5", "2 5"]
   })
 }
 

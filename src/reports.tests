@@ -4,9 +4,10 @@ import server/db
 import server/scenarios { Reply, TestClient }
 import server/test_db
 import ./helpers {
-  add_member, column, created, listed, new_scheme, post_merge, post_bed, post_slab, post_specimen,
-  post_taxon, put_identification, put_other_half, test_keys, with_server,
+  add_member, column, created, labels_at, listed, new_scheme, post_merge, post_bed, post_slab,
+  post_specimen, post_taxon, put_identification, put_other_half, test_keys, with_server,
 }
+import ./sheet_helpers { log, taxon_header, with_quarry }
 
 with scenarios
 with Keys, keys.KeyChecks = test_keys()
@@ -374,6 +375,43 @@ test "a fossil with two halves is vague if what it counts as is above a species"
 
     report = ann.get("/reports/diversity?sample_size=10")
     expect report.int_at("units.0.identified") == 2 and report.int_at("units.0.vague") == 1
+  })
+}
+
+test "a taxon is vague by its present rank, even if it has no members" {
+  with_quarry(team => {
+    vauxia = created(post_taxon(team.lead, "Vauxia", :genus))
+    finds: List<Text> = [
+      "A,W1,1000,1,,Vauxia", "A,W1,1000,2,,Vauxia", "A,W1,1000,3,,Ottoia", "A,W1,1000,4,,",
+    ]
+    _ = log(team.lead, finds, taxon_header)
+    before = team.lead.get("/reports/diversity?sample_size=2").json_at("units.0")
+    expect before
+      == [
+        `{"name":"A","bed_ids":[1],"base_mm":0,"top_mm":10,"identified":3,"vague":2,`,
+        `"unidentified":1,"observed_species":2,"expected_species":1.6667,"rank":1}`,
+      ].join("")
+
+    expect team.lead.patch("/taxa/{vauxia}", `{"rank":"species"}`).status() == 200
+    expect team.lead.get("/reports/diversity?sample_size=2").json_at("units.0")
+      == before.replace(`"vague":2`, `"vague":0`)
+  })
+}
+
+test "a fossil whose halves have no group in common is unidentified, until one is deleted" {
+  with_quarry(team => {
+    finds: List<Text> = [
+      "A,W1,1000,1a,1b,Marrella", "A,W1,1000,1b,,Ottoia", "A,W1,1000,2,,Marrella",
+    ]
+    expect log(team.lead, finds, taxon_header) == "1, 3, 1, 3"
+    shown: List<Str> = ["identified", "vague", "unidentified", "expected_species"]
+    before = team.lead.get("/reports/diversity?sample_size=2")
+    expect listed(before, "units", shown)[0] == "1 0 1 null"
+    expect labels_at(team.lead, "/specimens?identified=false") == ""
+
+    expect team.lead.delete("/specimens/1").status() == 204
+    after = team.lead.get("/reports/diversity?sample_size=2")
+    expect listed(after, "units", shown)[0] == "2 0 0 2.0000"
   })
 }
 

@@ -14,6 +14,7 @@ pub data Team {
   lead: TestClient,
 }
 
+// It has beds A and B. Taxa 1 to 4 are Arthropoda, its species Marrella and Canadaspis, and Ottoia.
 pub fn with_quarry(scene: fn(Team)) {
   with_server(() => {
     (ann, bo) = (add_member("ann", [:collector]), add_member("bo", [:collector]))
@@ -27,7 +28,7 @@ pub fn with_quarry(scene: fn(Team)) {
 }
 
 // Returns those counts that a reply has, as in "4, 4, 1", or its problems, as in "3 bed, 5 null".
-fn outcome(reply: Reply, counts: [Str]) -> Text {
+pub fn outcome(reply: Reply, counts: [Str]) -> Text {
   if reply.status() == 200 {
     given = counts.filter(name => reply.body.contains(json.quote(name)))
     return given.map(name => reply.json_at(name)).join(", ")
