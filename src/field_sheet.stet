@@ -2,15 +2,21 @@
 // database, and knows each slab and specimen by its label's key.
 import ./fields { Label, NameKey, is_name }
 import ./slabs { Volume }
-import ./spreadsheet { Cell, Problem }
+import ./spreadsheet { Cell, Problem, Row, Sheet }
 
 pub type Column = bed | slab | volume_cm3 | specimen | other_half | taxon
 
-// One row. A field is none if its cell is empty, or isn't a bed or a volume.
+pub fn read(bytes: [u8]) -> Sheet {
+  spreadsheet.read(bytes, Column.all.map(column => column.name), optional: ["taxon"])
+}
+
+pub fn cell(row: Row, column: Column) -> Str { row.cells[Int(column)] }
+
+// One row. A label is none if its cell is empty, and the volume if its cell isn't one.
 pub data Entry {
   row: Int,
   is_ragged: Bool,
-  bed_id: Int?,
+  bed: Cell,
   slab: Label?,
   volume_cm3: Volume?,
   specimen: Label?,
@@ -82,7 +88,7 @@ spec fn Facts.includes(self, earlier: Facts) -> Bool {
 
 spec fn Facts.bears_out(self, entry: Entry) -> Bool {
   entry.slab is some(slab)
-    and entry.bed_id is some(bed)
+    and entry.bed is :id(bed)
     and @bed_of.get(slab.key) == bed
     and entry.volume_cm3 is some(volume)
     and @volume_of.get(slab.key) == volume
@@ -189,13 +195,13 @@ pub fn plan(entries: [Entry], logged: Facts, corrections: Corrections) -> Plan {
 }
 
 fn Plan.add_slab(edit self, entry: Entry, logged: Facts, corrections: Corrections) -> Fault? {
-  slab = entry.slab else return if entry.bed_id is none { :unknown_bed } else { :no_slab }
+  slab = entry.slab else return if entry.bed is :id(_) { :no_slab } else { :unknown_bed }
   is_logged = logged.bed_of.has(slab.key)
   has_label = is_logged or add_label(edit @new_slabs, slab)
-  bed_agrees = entry.bed_id is some(id) and settle(edit @facts.bed_of, slab.key, id)
+  bed_agrees = entry.bed is :id(id) and settle(edit @facts.bed_of, slab.key, id)
   volume_agrees = entry.volume_cm3 is some(cm3) and settle(edit @facts.volume_of, slab.key, cm3)
 
-  if entry.bed_id is none { return :unknown_bed }
+  if entry.bed is not :id(_) { return :unknown_bed }
   if not is_logged and corrections.slabs.has(slab.key) { return :old_slab_label }
   if not bed_agrees { return :second_bed }
   if not has_label { return :bad_slab_label }

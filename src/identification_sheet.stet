@@ -1,8 +1,14 @@
 // Decides which identifications a sheet changes, and which of its rows are bad. It uses no
 // database.
-import ./spreadsheet { Cell, Problem }
+import ./spreadsheet { Cell, Problem, Row, Sheet }
 
 pub type Column = specimen | taxon
+
+pub fn read(bytes: [u8]) -> Sheet {
+  spreadsheet.read(bytes, Column.all.map(column => column.name))
+}
+
+pub fn cell(row: Row, column: Column) -> Str { row.cells[Int(column)] }
 
 pub data Entry { row: Int, is_ragged: Bool, specimen: Cell, taxon: Cell }
 

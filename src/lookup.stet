@@ -7,6 +7,7 @@ import sql { Row }
 import server/db { Tx }
 import ./access
 import ./fields { Label, NameKey }
+import ./spreadsheet { Cell }
 
 // The key of each text in some cells.
 pub type Spellings { key_of: Map<Text, NameKey> }
@@ -28,28 +29,26 @@ pub fn Spellings.label(self, cell: Str) -> Label? {
   if cell.is_empty() { none } else { Label { spelling: cell, key: @key(cell) } }
 }
 
-pub fn Spellings.find(self, cell: Str, ids: Map<NameKey, Int>) -> Int? {
-  ids.get(try @label(cell)?.key)
+pub fn Spellings.referent(self, cell: Str, ids: Map<NameKey, Int>) -> Cell {
+  if cell.is_empty() { return :empty }
+  :id(ids.get(@key(cell)) else return :unknown)
 }
 
 fn Spellings.keys(self) -> Set<NameKey> { Set.of(@key_of.values()) }
 
 data Found is Row { key: NameKey, id: Int }
 
-pub fn bed_ids(edit tx: Tx, names: Spellings) -> Map<NameKey, Int> {
+// `records` are the beds or the taxa.
+pub fn ids_by_name<T: sql.Named>(
+  edit tx: Tx,
+  records: sql.Rows<T>,
+  names: Spellings,
+) -> Map<NameKey, Int> {
   found = tx.all<Found>("""
     select sent.key, found.id from unnest({names.keys()}::text[]) as sent (key),
-      lateral (select id from {access.beds()} where name_key(name) = sent.key limit 1) found
+      lateral (select id from {records} where name_key(name) = sent.key limit 1) found
     """)
-  Map.of(found, bed => (bed.key, bed.id))
-}
-
-pub fn taxon_ids(edit tx: Tx, names: Spellings) -> Map<NameKey, Int> {
-  found = tx.all<Found>("""
-    select sent.key, found.id from unnest({names.keys()}::text[]) as sent (key),
-      lateral (select id from {access.taxa()} where name_key(name) = sent.key limit 1) found
-    """)
-  Map.of(found, taxon => (taxon.key, taxon.id))
+  Map.of(found, record => (record.key, record.id))
 }
 
 pub data LoggedSlab is Row { key: NameKey, id: Int, bed_id: Int, volume_cm3: Int }

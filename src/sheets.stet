@@ -11,7 +11,7 @@ import ./fields { NameKey, NoParameters, Only }
 import ./identification_sheet
 import ./lookup { LoggedSlab, LoggedSpecimen, Spellings }
 import ./slabs { Volume }
-import ./spreadsheet { Cell }
+import ./spreadsheet
 
 pub fn add_routes(edit router: http.Router<Text>) {
   router.with(http.Options { max_body: spreadsheet.max_bytes }, large => {
@@ -32,25 +32,26 @@ data Logged is Json { slabs_added: Int, specimens_added: Int, pairs_added: Int, 
 const many_records = 50
 
 fn log_sheet(collector: Collector, edit tx: Tx, _: Only<NoParameters>, body: http.Body) -> Logged {
-  columns: List<Text> = field_sheet.Column.all.map(column => column.name)
-  spreadsheet.Sheet { header, rows } = spreadsheet.read(body.bytes, columns, optional: ["taxon"])
+  spreadsheet.Sheet { header, rows } = field_sheet.read(body.bytes)
   use_indexes(edit tx)
-  bed_names = Spellings.read(edit tx, rows.map(row => cell(row, :bed)))
-  slab_labels = Spellings.read(edit tx, rows.map(row => cell(row, :slab)))
-  labels =
-    Spellings.read(edit tx, rows.flat_map(row => [cell(row, :specimen), cell(row, :other_half)]))
-  taxon_names = Spellings.read(edit tx, rows.map(row => cell(row, :taxon)))
-  bed_ids = lookup.bed_ids(edit tx, bed_names)
-  taxon_ids = lookup.taxon_ids(edit tx, taxon_names)
+  bed_names = Spellings.read(edit tx, rows.map(row => field_sheet.cell(row, :bed)))
+  slab_labels = Spellings.read(edit tx, rows.map(row => field_sheet.cell(row, :slab)))
+  labels = Spellings.read(edit tx, rows.flat_map(row => [
+    field_sheet.cell(row, :specimen),
+    field_sheet.cell(row, :other_half),
+  ]))
+  taxon_names = Spellings.read(edit tx, rows.map(row => field_sheet.cell(row, :taxon)))
+  bed_ids = lookup.ids_by_name(edit tx, access.beds(), bed_names)
+  taxon_ids = lookup.ids_by_name(edit tx, access.taxa(), taxon_names)
   entries = rows.map(row => field_sheet.Entry {
     row: row.number,
     is_ragged: row.is_ragged,
-    bed_id: bed_names.find(cell(row, :bed), bed_ids),
-    slab: slab_labels.label(cell(row, :slab)),
-    volume_cm3: parse_volume(cell(row, :volume_cm3)),
-    specimen: labels.label(cell(row, :specimen)),
-    other_half: labels.label(cell(row, :other_half)),
-    taxon: referent(taxon_names.label(cell(row, :taxon)), taxon_ids),
+    bed: bed_names.referent(field_sheet.cell(row, :bed), bed_ids),
+    slab: slab_labels.label(field_sheet.cell(row, :slab)),
+    volume_cm3: parse_volume(field_sheet.cell(row, :volume_cm3)),
+    specimen: labels.label(field_sheet.cell(row, :specimen)),
+    other_half: labels.label(field_sheet.cell(row, :other_half)),
+    taxon: taxon_names.referent(field_sheet.cell(row, :taxon), taxon_ids),
   })
 
   logged_slabs = lookup.slabs(edit tx, slab_labels)
@@ -92,8 +93,6 @@ fn log_sheet(collector: Collector, edit tx: Tx, _: Only<NoParameters>, body: htt
     identified: if header.has("taxon") { plan.new_identifications.size } else { none },
   }
 }
-
-fn cell(row: spreadsheet.Row, column: field_sheet.Column) -> Str { row.cells[Int(column)] }
 
 fn parse_volume(text: Str) -> Volume? { Volume.of(try Int.of(try text.to_u64())) }
 
@@ -173,19 +172,18 @@ fn identify_sheet(
   revising: Revising,
   body: http.Body,
 ) -> Identified {
-  rows =
-    spreadsheet.read(body.bytes, identification_sheet.Column.all.map(column => column.name)).rows
+  rows = identification_sheet.read(body.bytes).rows
   use_indexes(edit tx)
-  labels = Spellings.read(edit tx, rows.map(row => row.cells[0]))
-  names = Spellings.read(edit tx, rows.map(row => row.cells[1]))
+  labels = Spellings.read(edit tx, rows.map(row => identification_sheet.cell(row, :specimen)))
+  names = Spellings.read(edit tx, rows.map(row => identification_sheet.cell(row, :taxon)))
   specimens = lookup.specimens(edit tx, labels)
   specimen_ids = Map.of(specimens, specimen => (specimen.key, specimen.id))
-  taxon_ids = lookup.taxon_ids(edit tx, names)
+  taxon_ids = lookup.ids_by_name(edit tx, access.taxa(), names)
   entries = rows.map(row => identification_sheet.Entry {
     row: row.number,
     is_ragged: row.is_ragged,
-    specimen: referent(labels.label(row.cells[0]), specimen_ids),
-    taxon: referent(names.label(row.cells[1]), taxon_ids),
+    specimen: labels.referent(identification_sheet.cell(row, :specimen), specimen_ids),
+    taxon: names.referent(identification_sheet.cell(row, :taxon), taxon_ids),
   })
 
   taxon_of = Map.of_pairs(
@@ -200,11 +198,6 @@ fn identify_sheet(
 }
 
 // ## Both sheets
-fn referent(label: fields.Label?, ids: Map<NameKey, Int>) -> Cell {
-  key = label?.key else return :empty
-  :id(ids.get(key) else return :unknown)
-}
-
 fn set_taxa(specialist: Specialist, edit tx: Tx, taxon_of: Map<Int, Int>) {
   tx.execute("""
     update {access.specimens_to_identify(specialist)}
