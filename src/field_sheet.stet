@@ -33,9 +33,9 @@ pub data Facts {
   taxon_of: Map<NameKey, Int> = Map(),
 }
 
-// Each takes a label that a record once had to the one that it has now. Another record may have
-// taken the old one since.
-pub data Corrections { slabs: Map<NameKey, Text>, specimens: Map<NameKey, Text> }
+// Each takes the key of a label that a record once had to its present label. Another record may
+// have taken the earlier one since.
+pub data EarlierLabels { slabs: Map<NameKey, Text>, specimens: Map<NameKey, Text> }
 
 // `facts` has what was logged and what the sheet adds. The new records are in the sheet's order,
 // each with its first spelling. None of it may be saved if there are problems.
@@ -48,42 +48,55 @@ pub data Plan {
   problems: List<Problem> = [],
 }
 
-table Fault          | column: Column | reason: Str {
-  unknown_bed        | :bed           | "This has to be the name of a bed."
-  no_slab            | :slab          | "Every row needs a slab."
-  bad_slab_label     | :slab          | "A label has 1 to 100 characters, with no stray spaces."
-  old_slab_label     | :slab          | "A slab once had this label, and it was corrected to"
-  bad_volume         | :volume_cm3    | "A volume is a whole number from 1 to 1000000000."
-  second_bed         | :bed           | "This slab already has a different bed."
-  second_volume      | :volume_cm3    | "This slab already has a different volume."
-  bad_specimen_label | :specimen      | "A label has 1 to 100 characters, with no stray spaces."
-  old_specimen_label | :specimen      | "A specimen once had this label, and it was corrected to"
-  second_slab        | :slab          | "This specimen is already on a different slab."
-  half_of_nothing    | :other_half    | "An other half needs a specimen in its row."
-  unknown_half       | :other_half    | "That specimen isn't logged, and isn't in this sheet."
-  own_half           | :other_half    | "A specimen can't be its own other half."
-  second_half        | :other_half    | "One of those specimens already has another half."
-  half_in_other_bed  | :other_half    | "The two halves of a fossil have to be in the same bed."
-  bed_splits_pair    | :bed           | "An earlier row puts this specimen's other half in another bed."
-  unknown_taxon      | :taxon         | "No taxon has that name."
-  taxon_of_nothing   | :taxon         | "A taxon needs a specimen in its row."
-  second_taxon       | :taxon         | "This specimen already has a different taxon."
+type Fault =
+  | unknown_bed
+  | no_slab
+  | bad_slab_label
+  | earlier_slab_label(present: Text)
+  | bad_volume
+  | second_bed
+  | second_volume
+  | bad_specimen_label
+  | earlier_specimen_label(present: Text)
+  | second_slab
+  | half_of_nothing
+  | unknown_half
+  | own_half
+  | second_half
+  | half_in_other_bed
+  | bed_splits_pair
+  | unknown_taxon
+  | taxon_of_nothing
+  | second_taxon
+
+table explain(fault: Fault) -> (Column, Text) {
+  :unknown_bed                     => (:bed, "This has to be the name of a bed.")
+  :no_slab                         => (:slab, "Every row needs a slab.")
+  :bad_slab_label                  => (:slab, "A label has 1 to 100 characters, with no stray spaces.")
+  :earlier_slab_label(present)     => (:slab, "A slab once had this label, and it was corrected to \"{present}\".")
+  :bad_volume                      => (:volume_cm3, "A volume is a whole number from 1 to 1000000000.")
+  :second_bed                      => (:bed, "This slab already has a different bed.")
+  :second_volume                   => (:volume_cm3, "This slab already has a different volume.")
+  :bad_specimen_label              => (:specimen, "A label has 1 to 100 characters, with no stray spaces.")
+  :earlier_specimen_label(present) => (:specimen, "A specimen once had this label, and it was corrected to \"{present}\".")
+  :second_slab                     => (:slab, "This specimen is already on a different slab.")
+  :half_of_nothing                 => (:other_half, "An other half needs a specimen in its row.")
+  :unknown_half                    => (:other_half, "That specimen isn't logged, and isn't in this sheet.")
+  :own_half                        => (:other_half, "A specimen can't be its own other half.")
+  :second_half                     => (:other_half, "One of those specimens already has another half.")
+  :half_in_other_bed               => (:other_half, "The two halves of a fossil have to be in the same bed.")
+  :bed_splits_pair                 => (:bed, "An earlier row puts this specimen's other half in another bed.")
+  :unknown_taxon                   => (:taxon, "No taxon has that name.")
+  :taxon_of_nothing                => (:taxon, "A taxon needs a specimen in its row.")
+  :second_taxon                    => (:taxon, "This specimen already has a different taxon.")
 }
 
-fn Fault.explained(self, entry: Entry, corrections: Corrections) -> Text {
-  match (self, entry.slab, entry.specimen) {
-    (:old_slab_label, some(slab), _) => "{@reason} \"{corrections.slabs[slab.key]}\"."
-    (:old_specimen_label, _, some(half)) => "{@reason} \"{corrections.specimens[half.key]}\"."
-    else => @reason
-  }
-}
-
-spec fn Facts.includes(self, earlier: Facts) -> Bool {
-  every slab, bed in earlier.bed_of { @bed_of.get(slab) == bed }
-    and every slab, volume in earlier.volume_of { @volume_of.get(slab) == volume }
-    and every specimen, slab in earlier.slab_of { @slab_of.get(specimen) == slab }
-    and every half, other in earlier.other_half_of { @other_half_of.get(half) == other }
-    and every specimen, taxon in earlier.taxon_of { @taxon_of.get(specimen) == taxon }
+spec fn Facts.includes(self, logged: Facts) -> Bool {
+  every slab, bed in logged.bed_of { @bed_of.get(slab) == bed }
+    and every slab, volume in logged.volume_of { @volume_of.get(slab) == volume }
+    and every specimen, slab in logged.slab_of { @slab_of.get(specimen) == slab }
+    and every half, other in logged.other_half_of { @other_half_of.get(half) == other }
+    and every specimen, taxon in logged.taxon_of { @taxon_of.get(specimen) == taxon }
 }
 
 spec fn Facts.bears_out(self, entry: Entry) -> Bool {
@@ -123,14 +136,14 @@ spec fn Entry.identifies(self, specimen: NameKey, taxon: Int) -> Bool {
   @specimen is some(own) and own.key == specimen and @taxon is :id(given) and given == taxon
 }
 
-pub fn plan(entries: [Entry], logged: Facts, corrections: Corrections) -> Plan {
+pub fn plan(entries: [Entry], logged: Facts, earlier: EarlierLabels) -> Plan {
   // Nothing that's logged is corrected, logged again, or given a second other half or taxon.
   claim result.only_adds_to(logged)
 
   // Nor is a record logged again because its label was corrected.
   claim if result.problems.is_empty() {
-    every slab, _ in result.new_slabs { not corrections.slabs.has(slab) }
-      and every specimen, _ in result.new_specimens { not corrections.specimens.has(specimen) }
+    every slab, _ in result.new_slabs { not earlier.slabs.has(slab) }
+      and every specimen, _ in result.new_specimens { not earlier.specimens.has(specimen) }
   }
 
   // A sheet is taken only if each row agrees with the records, and with every other row.
@@ -178,23 +191,20 @@ pub fn plan(entries: [Entry], logged: Facts, corrections: Corrections) -> Plan {
     }
 
     // The rest of a bad row still counts, so that one fault doesn't hide or cause another's.
-    slab_fault = planned.add_slab(entry, logged, corrections)
-    specimen_fault = planned.add_specimen(entry, logged, corrections)
+    slab_fault = planned.add_slab(entry, logged, earlier)
+    specimen_fault = planned.add_specimen(entry, logged, earlier)
     pair_fault = planned.add_pair(entry, in_sheet)
     taxon_fault = planned.identify(entry)
     if (slab_fault else specimen_fault else pair_fault else taxon_fault) is some(fault) {
-      planned.problems.push(Problem {
-        row: entry.row,
-        column: fault.column.name,
-        error: fault.explained(entry, corrections),
-      })
+      (column, reason) = explain(fault)
+      planned.problems.push(Problem { row: entry.row, column: column.name, error: reason })
     }
   }
 
   planned
 }
 
-fn Plan.add_slab(edit self, entry: Entry, logged: Facts, corrections: Corrections) -> Fault? {
+fn Plan.add_slab(edit self, entry: Entry, logged: Facts, earlier: EarlierLabels) -> Fault? {
   slab = entry.slab else return if entry.bed is :id(_) { :no_slab } else { :unknown_bed }
   is_logged = logged.bed_of.has(slab.key)
   has_label = is_logged or add_label(edit @new_slabs, slab)
@@ -202,20 +212,26 @@ fn Plan.add_slab(edit self, entry: Entry, logged: Facts, corrections: Correction
   volume_agrees = entry.volume_cm3 is some(cm3) and settle(edit @facts.volume_of, slab.key, cm3)
 
   if entry.bed is not :id(_) { return :unknown_bed }
-  if not is_logged and corrections.slabs.has(slab.key) { return :old_slab_label }
+  if not is_logged and earlier.slabs.get(slab.key) is some(present) {
+    return :earlier_slab_label(present)
+  }
+
   if not bed_agrees { return :second_bed }
   if not has_label { return :bad_slab_label }
   if entry.volume_cm3 is none { return :bad_volume }
   if volume_agrees { none } else { :second_volume }
 }
 
-fn Plan.add_specimen(edit self, entry: Entry, logged: Facts, corrections: Corrections) -> Fault? {
+fn Plan.add_specimen(edit self, entry: Entry, logged: Facts, earlier: EarlierLabels) -> Fault? {
   specimen = try entry.specimen
   is_logged = logged.slab_of.has(specimen.key)
   has_label = is_logged or add_label(edit @new_specimens, specimen)
   had_slab = @facts.slab_of.has(specimen.key)
   slab_agrees = settle(edit @facts.slab_of, specimen.key, try entry.slab?.key)
-  if not is_logged and corrections.specimens.has(specimen.key) { return :old_specimen_label }
+  if not is_logged and earlier.specimens.get(specimen.key) is some(present) {
+    return :earlier_specimen_label(present)
+  }
+
   if not slab_agrees { return :second_slab }
   if not has_label { return :bad_specimen_label }
 

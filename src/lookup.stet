@@ -6,6 +6,7 @@
 import sql { Row }
 import server/db { Tx }
 import ./access
+import ./field_sheet { EarlierLabels }
 import ./fields { Label, NameKey }
 import ./spreadsheet { Cell }
 
@@ -82,24 +83,38 @@ pub fn specimens(edit tx: Tx, labels: Spellings) -> List<LoggedSpecimen> {
     """)
 }
 
-// These two take each key that's an earlier label of a record to the label which that has now.
-pub fn corrected_slabs(edit tx: Tx, labels: Spellings) -> Map<NameKey, Text> {
-  found = tx.all<Label>("""
-    select sent.key, found.spelling from unnest({labels.keys()}::text[]) as sent (key), lateral (
-      select (select slab.label from {access.slabs()} where slab.id = earlier.slab_id) as spelling
-      from {access.earlier_slab_labels()} earlier
-      where name_key(earlier.label) = sent.key limit 1) found
-    """)
-  Map.of(found, now => (now.key, now.spelling))
+data EarlierLabel is Row { key: NameKey, present_label: Text }
+
+pub fn earlier_labels(
+  edit tx: Tx,
+  slab_labels: Spellings,
+  specimen_labels: Spellings,
+) -> EarlierLabels {
+  of_slabs: sql.Rows<EarlierLabel> = """
+    select name_key(earlier.label) as key,
+      (select slab.label from {access.slabs()} where slab.id = earlier.slab_id) as present_label
+    from {access.earlier_slab_labels()} earlier
+    """
+  of_specimens: sql.Rows<EarlierLabel> = """
+    select name_key(earlier.label) as key,
+      (select specimen.label from {access.specimens()} where specimen.id = earlier.specimen_id)
+        as present_label
+    from {access.earlier_specimen_labels()} earlier
+    """
+  EarlierLabels {
+    slabs: present_labels(edit tx, of_slabs, slab_labels),
+    specimens: present_labels(edit tx, of_specimens, specimen_labels),
+  }
 }
 
-pub fn corrected_specimens(edit tx: Tx, labels: Spellings) -> Map<NameKey, Text> {
-  found = tx.all<Label>("""
-    select sent.key, found.spelling from unnest({labels.keys()}::text[]) as sent (key), lateral (
-      select (select half.label from {access.specimens()} half where half.id = earlier.specimen_id)
-        as spelling
-      from {access.earlier_specimen_labels()} earlier
-      where name_key(earlier.label) = sent.key limit 1) found
+fn present_labels(
+  edit tx: Tx,
+  earlier: sql.Rows<EarlierLabel>,
+  labels: Spellings,
+) -> Map<NameKey, Text> {
+  found = tx.all<EarlierLabel>("""
+    select sent.key, found.present_label from unnest({labels.keys()}::text[]) as sent (key),
+      lateral (select present_label from {earlier} earlier where earlier.key = sent.key limit 1) found
     """)
-  Map.of(found, now => (now.key, now.spelling))
+  Map.of(found, label => (label.key, label.present_label))
 }

@@ -56,12 +56,8 @@ fn log_sheet(collector: Collector, edit tx: Tx, _: Only<NoParameters>, body: htt
 
   logged_slabs = lookup.slabs(edit tx, slab_labels)
   specimens = lookup.specimens(edit tx, labels)
-  corrections = field_sheet.Corrections {
-    slabs: lookup.corrected_slabs(edit tx, slab_labels),
-    specimens: lookup.corrected_specimens(edit tx, labels),
-  }
-
-  plan = field_sheet.plan(entries, facts_of(logged_slabs, specimens), corrections)
+  earlier = lookup.earlier_labels(edit tx, slab_labels, labels)
+  plan = field_sheet.plan(entries, facts_of(logged_slabs, specimens), earlier)
   if not plan.problems.is_empty() { fail spreadsheet.refusal(plan.problems) }
 
   // Any collector may repeat an identification, but it takes a specialist to make one.
