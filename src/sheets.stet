@@ -1,17 +1,18 @@
-// The routes that take a whole sheet. Each looks up the records that it refers to, has a plan made
-// from them, and saves that, all in one transaction and a few statements.
+// The routes that take a whole sheet. Each reads it, looks up the records that it refers to, has a
+// plan made from them, and saves that, all in one transaction and a few statements.
 import json { Json }
-import sql { Row }
 import server/db { Tx }
 import server/http
 import server/verbs { Verbs }
 import ./access { Collector, Specialist }
-import ./field_sheet { Facts }
-import ./fields { NameKey, NoParameters, Only }
+import ./field_sheet { EarlierLabels, Facts }
+import ./fields { NoParameters, Only }
 import ./identification_sheet
 import ./lookup { LoggedSlab, LoggedSpecimen, Spellings }
+import ./saving { Ids }
 import ./slabs { Volume }
-import ./spreadsheet
+import ./spreadsheet { Row }
+import ./tuning
 
 pub fn add_routes(edit router: http.Router<Text>) {
   router.with(http.Options { max_body: spreadsheet.max_bytes }, large => {
@@ -26,14 +27,37 @@ pub fn add_routes(edit router: http.Router<Text>) {
 // `identified` is left out unless the sheet has a taxon column.
 data Logged is Json { slabs_added: Int, specimens_added: Int, pairs_added: Int, identified: Int? }
 
-// Later statements and the database's rules look up each new record, by plans that suit its table's
-// statistics. If those are from when the quarry had a slab or two, that takes minutes. It takes a
-// fraction of a second to refresh them as each table grows, which is worth it for this many.
-const many_records = 50
-
 fn log_sheet(collector: Collector, edit tx: Tx, _: Only<NoParameters>, body: http.Body) -> Logged {
-  spreadsheet.Sheet { header, rows } = field_sheet.read(body.bytes)
-  use_indexes(edit tx)
+  sheet = field_sheet.read(body.bytes)
+  tuning.use_indexes(edit tx)
+  var found = look_up_field_rows(edit tx, sheet.rows)
+  plan = field_sheet.plan(found.entries, found.logged, found.earlier_labels)
+  if not plan.problems.is_empty() { fail spreadsheet.refusal(plan.problems) }
+
+  // Any collector may repeat an identification, but it takes a specialist to make one.
+  identifier = if plan.new_identifications.is_empty() { none } else { collector.as_specialist() }
+
+  saving.add_records(collector, edit tx, plan, edit found.ids)
+  if identifier is some(specialist) {
+    saving.add_identifications(specialist, edit tx, plan, found.ids)
+  }
+
+  Logged {
+    slabs_added: plan.new_slabs.size,
+    specimens_added: plan.new_specimens.size,
+    pairs_added: plan.new_pairs.size,
+    identified: if sheet.header.has("taxon") { plan.new_identifications.size } else { none },
+  }
+}
+
+data FieldLookup {
+  entries: List<field_sheet.Entry>,
+  logged: Facts,
+  earlier_labels: EarlierLabels,
+  ids: Ids,
+}
+
+fn look_up_field_rows(edit tx: Tx, rows: [Row]) -> FieldLookup {
   bed_names = Spellings.read(edit tx, rows.map(row => field_sheet.cell(row, :bed)))
   slab_labels = Spellings.read(edit tx, rows.map(row => field_sheet.cell(row, :slab)))
   labels = Spellings.read(edit tx, rows.flat_map(row => [
@@ -56,37 +80,14 @@ fn log_sheet(collector: Collector, edit tx: Tx, _: Only<NoParameters>, body: htt
 
   logged_slabs = lookup.slabs(edit tx, slab_labels)
   specimens = lookup.specimens(edit tx, labels)
-  earlier = lookup.earlier_labels(edit tx, slab_labels, labels)
-  plan = field_sheet.plan(entries, facts_of(logged_slabs, specimens), earlier)
-  if not plan.problems.is_empty() { fail spreadsheet.refusal(plan.problems) }
-
-  // Any collector may repeat an identification, but it takes a specialist to make one.
-  identifier = if plan.new_identifications.is_empty() { none } else { collector.as_specialist() }
-
-  is_large = plan.new_slabs.size + plan.new_specimens.size + plan.new_pairs.size >= many_records
-  var slab_ids = Map.of(logged_slabs, slab => (slab.key, slab.id))
-  var specimen_ids = Map.of(specimens, specimen => (specimen.key, specimen.id))
-  for added in add_slabs(collector, edit tx, plan) {
-    slab_ids[slab_labels.key(added.label)] = added.id
-  }
-
-  if is_large { tx.execute("analyze slab (id, bed_id)") }
-  for added in add_specimens(collector, edit tx, plan, slab_ids) {
-    specimen_ids[labels.key(added.label)] = added.id
-  }
-
-  if is_large { tx.execute("analyze specimen (id, slab_id, other_half_id)") }
-  add_pairs(collector, edit tx, plan, specimen_ids)
-  if identifier is some(specialist) {
-    named = plan.new_identifications.map((key, taxon_id) => (specimen_ids[key], taxon_id))
-    set_taxa(specialist, edit tx, Map.of_pairs(named))
-  }
-
-  Logged {
-    slabs_added: plan.new_slabs.size,
-    specimens_added: plan.new_specimens.size,
-    pairs_added: plan.new_pairs.size,
-    identified: if header.has("taxon") { plan.new_identifications.size } else { none },
+  FieldLookup {
+    entries,
+    logged: facts_of(logged_slabs, specimens),
+    earlier_labels: lookup.earlier_labels(edit tx, slab_labels, labels),
+    ids: Ids {
+      slabs: Map.of(logged_slabs, slab => (slab.key, slab.id)),
+      specimens: Map.of(specimens, specimen => (specimen.key, specimen.id)),
+    },
   }
 }
 
@@ -112,51 +113,6 @@ fn facts_of(logged_slabs: [LoggedSlab], specimens: [LoggedSpecimen]) -> Facts {
   facts
 }
 
-// If another request logs one of these labels meanwhile, `on conflict` has the whole transaction
-// run again, so that the plan sees it. Nothing is skipped. A plain insert would fail with 409.
-data Added is Row { id: Int, label: Text }
-
-fn add_slabs(collector: Collector, edit tx: Tx, plan: field_sheet.Plan) -> List<Added> {
-  bed_ids = plan.new_slabs.map((key, _) => plan.facts.bed_of[key])
-  volumes = plan.new_slabs.map((key, _) => plan.facts.volume_of[key])
-  tx.execute_all<Added>("""
-    insert into {access.slabs_to_edit(collector)} (label, bed_id, volume_cm3, logged_by)
-    select label, bed_id, volume_cm3, {collector.account_id}
-    from unnest({plan.new_slabs.values()}::text[], {bed_ids}::bigint[], {volumes}::bigint[])
-      as sent (label, bed_id, volume_cm3)
-    on conflict do nothing returning id, label
-    """)
-}
-
-fn add_specimens(
-  collector: Collector,
-  edit tx: Tx,
-  plan: field_sheet.Plan,
-  slab_ids: Map<NameKey, Int>,
-) -> List<Added> {
-  on_slabs = plan.new_specimens.map((key, _) => slab_ids[plan.facts.slab_of[key]])
-  tx.execute_all<Added>("""
-    insert into {access.specimens_to_add(collector)} (label, slab_id, logged_by)
-    select label, slab_id, {collector.account_id}
-    from unnest({plan.new_specimens.values()}::text[], {on_slabs}::bigint[]) as sent (label, slab_id)
-    on conflict do nothing returning id, label
-    """)
-}
-
-// Both halves change in one statement, since neither may point at the other alone.
-fn add_pairs(collector: Collector, edit tx: Tx, plan: field_sheet.Plan, ids: Map<NameKey, Int>) {
-  var other_ids = Map<Int, Int>()
-  for (half, other) in plan.new_pairs {
-    other_ids[ids[half]] = ids[other]
-    other_ids[ids[other]] = ids[half]
-  }
-
-  tx.execute("""
-    update {access.specimens_to_edit(collector)} set other_half_id = {by_specimen(other_ids)}
-    where id = any({other_ids.keys()})
-    """)
-}
-
 // ## Identifications
 data Revising is http.Query { replace: Bool = false }
 data Identified is Json { identified: Int, replaced: Int }
@@ -168,8 +124,20 @@ fn identify_sheet(
   revising: Revising,
   body: http.Body,
 ) -> Identified {
-  rows = identification_sheet.read(body.bytes).rows
-  use_indexes(edit tx)
+  sheet = identification_sheet.read(body.bytes)
+  tuning.use_indexes(edit tx)
+  found = look_up_identifications(edit tx, sheet.rows)
+  plan = identification_sheet.plan(found.entries, found.taxon_of, revising.replace)
+  if not plan.problems.is_empty() { fail spreadsheet.refusal(plan.problems) }
+
+  saving.set_taxa(specialist, edit tx, plan.changes)
+  replaced = plan.changes.count((id, _) => found.taxon_of.has(id))
+  Identified { identified: plan.changes.size - replaced, replaced }
+}
+
+data IdentificationLookup { entries: List<identification_sheet.Entry>, taxon_of: Map<Int, Int> }
+
+fn look_up_identifications(edit tx: Tx, rows: [Row]) -> IdentificationLookup {
   labels = Spellings.read(edit tx, rows.map(row => identification_sheet.cell(row, :specimen)))
   names = Spellings.read(edit tx, rows.map(row => identification_sheet.cell(row, :taxon)))
   specimens = lookup.specimens(edit tx, labels)
@@ -185,39 +153,5 @@ fn identify_sheet(
   taxon_of = Map.of_pairs(
     specimens.filter_map(specimen => specimen.taxon_id.map(taxon_id => (specimen.id, taxon_id)))
   )
-  plan = identification_sheet.plan(entries, taxon_of, revising.replace)
-  if not plan.problems.is_empty() { fail spreadsheet.refusal(plan.problems) }
-
-  set_taxa(specialist, edit tx, plan.changes)
-  replaced = plan.changes.count((id, _) => taxon_of.has(id))
-  Identified { identified: plan.changes.size - replaced, replaced }
-}
-
-// ## Both sheets
-fn set_taxa(specialist: Specialist, edit tx: Tx, taxon_of: Map<Int, Int>) {
-  tx.execute("""
-    update {access.specimens_to_identify(specialist)}
-    set taxon_id = {by_specimen(taxon_of)}, identified_by = {specialist.account_id}
-    where id = any({taxon_of.keys()})
-    """)
-}
-
-// Lookups, foreign keys and rules each run once for a row, so a plan that scans a table would do
-// that 10,000 times. This rules out such plans, including those kept from when the table was small.
-fn use_indexes(edit tx: Tx) {
-  tx.execute("set local enable_seqscan = off")
-  tx.execute("set local enable_hashjoin = off")
-  tx.execute("set local enable_mergejoin = off")
-  tx.execute("set local plan_cache_mode = force_custom_plan")
-  tx.execute("set local jit = off")
-}
-
-// Each specimen's own value from a map of ids. An update through src/access can't join, and a JSON
-// object is searched by its key, where an array would be scanned for each row.
-fn by_specimen(values: Map<Int, Int>) -> sql.Fragment<Int> {
-  """
-    ((select jsonb_object_agg(sent.id, sent.value)
-      from unnest({values.keys()}::bigint[], {values.values()}::bigint[]) as sent (id, value)
-    ) ->> specimen.id::text)::bigint
-    """
+  IdentificationLookup { entries, taxon_of }
 }
