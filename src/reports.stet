@@ -103,16 +103,34 @@ fn abundance(unit: Unit, taxa: Map<Int, Taxon>) -> UnitAbundance {
   }
 }
 
-// ## Diversity
+// ## What diversity and turnover share
 data Comparison is http.Query { sample_size: SampleSize }
-data DiversityReport is Json { sample_size: Int, units: List<UnitDiversity> }
 
 // `vague` is how many of the identified fossils count as a group, and not as a species.
+data UnitCounts { heading: Flat<Heading>, identified: Int, vague: Int, unidentified: Int }
+
+spec fn UnitCounts.is_of(self, unit: Unit, groups: Set<Int>) -> Bool {
+  @heading.value.is_of(unit)
+    and @identified == unit.community.identified
+    and @vague == unit.community.named_as(groups)
+    and 0 <= @vague <= @identified
+    and @unidentified == unit.community.unidentified
+}
+
+fn counts(unit: Unit, groups: Set<Int>) -> UnitCounts {
+  UnitCounts {
+    heading: Flat(heading(unit)),
+    identified: unit.community.identified,
+    vague: unit.community.named_as(groups),
+    unidentified: unit.community.unidentified,
+  }
+}
+
+// ## Diversity
+data DiversityReport is Json { sample_size: Int, units: List<UnitDiversity> }
+
 data UnitDiversity {
-  heading: Flat<Heading>,
-  identified: Int,
-  vague: Int,
-  unidentified: Int,
+  counts: Flat<UnitCounts>,
   observed_species: Int,
   expected_species: Species?,
   rank: Int?,
@@ -137,26 +155,21 @@ fn report_diversity(
 fn diversity(units: [Unit], groups: Set<Int>, sample_size: SampleSize) -> DiversityReport {
   claim result.sample_size == sample_size and result.units.size == units.size
   claim every at, row in result.units {
-    row.heading.value.is_of(units[at])
-      and row.identified == units[at].community.identified
-      and row.vague == units[at].community.named_as(groups)
-      and row.unidentified == units[at].community.unidentified
+    row.counts.value.is_of(units[at], groups)
       and row.observed_species == units[at].community.species()
       and row.expected_species == rarefaction.expected_species(units[at].community, sample_size)
       and row.rank == ranking.standings(units, sample_size)[at]?.rank
   }
 
-  claim every row in result.units { (row.rank is none) == (row.identified < result.sample_size) }
-  claim every row in result.units { 0 <= row.vague <= row.identified }
+  claim every row in result.units {
+    (row.rank is none) == (row.counts.value.identified < result.sample_size)
+  }
 
   standings = ranking.standings(units, sample_size)
   DiversityReport {
     sample_size,
     units: List.filled_by(units.size, at => UnitDiversity {
-      heading: Flat(heading(units[at])),
-      identified: units[at].community.identified,
-      vague: units[at].community.named_as(groups),
-      unidentified: units[at].community.unidentified,
+      counts: Flat(counts(units[at], groups)),
       observed_species: units[at].community.species(),
       expected_species: standings[at]?.species,
       rank: standings[at]?.rank,
@@ -174,25 +187,6 @@ data Change {
   dissimilarity: Share,
   by_chance: Share,
   beyond_chance: Share,
-}
-
-data UnitCounts { heading: Flat<Heading>, identified: Int, vague: Int, unidentified: Int }
-
-spec fn UnitCounts.is_of(self, unit: Unit, groups: Set<Int>) -> Bool {
-  @heading.value.is_of(unit)
-    and @identified == unit.community.identified
-    and @vague == unit.community.named_as(groups)
-    and 0 <= @vague <= @identified
-    and @unidentified == unit.community.unidentified
-}
-
-fn counts(unit: Unit, groups: Set<Int>) -> UnitCounts {
-  UnitCounts {
-    heading: Flat(heading(unit)),
-    identified: unit.community.identified,
-    vague: unit.community.named_as(groups),
-    unidentified: unit.community.unidentified,
-  }
 }
 
 fn report_turnover(
