@@ -31,6 +31,12 @@ pub fn created(reply: Reply) -> Int {
   reply.int_at("id")
 }
 
+// Returns the field that a request has to have been refused for.
+pub fn refused_field(reply: Reply) -> Text {
+  expect reply.status() == 400
+  reply.text_at("field")
+}
+
 pub fn add_member(name: Str, roles: List<Role> = Role.all.map(role => role)) -> TestClient {
   body = json.object().put("name", name).put("roles", roles)
   id = created(admin().post("/accounts", body.finish()))
