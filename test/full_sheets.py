@@ -3,76 +3,14 @@
 
 Set SPECIMENS to try another size of quarry.
 """
-import json
 import os
-import subprocess
-import sys
 import time
-import urllib.error
-import urllib.request
 from concurrent.futures import ThreadPoolExecutor
-from contextlib import contextmanager
+
+from server import call, psql, request
+from sheets import FIELD, HEADER, ROWS, empty_quarry, pairs, send
 
 SPECIMENS = int(os.environ.get("SPECIMENS", 100_000))
-ROWS = 10_000
-ADMIN_TOKEN = "the administrator's token for this script"
-FIELD = "/sheets/field"
-HEADER = "bed,slab,volume_cm3,specimen,other_half\n"
-
-
-def call(token, path, body=None, method=None):
-    is_sheet = isinstance(body, str)
-    request = urllib.request.Request(
-        os.environ["URL"] + path,
-        method=method,
-        data=None if body is None else (body if is_sheet else json.dumps(body)).encode(),
-        headers={
-            "Authorization": f"Bearer {token}",
-            "Content-Type": "text/csv" if is_sheet else "application/json",
-        },
-    )
-    try:
-        reply = urllib.request.urlopen(request, timeout=120)
-    except urllib.error.HTTPError as refusal:
-        reply = refusal
-    with reply:
-        text = reply.read()
-        return reply.status, json.loads(text) if text.startswith(b"{") else None
-
-
-def psql(statements):
-    command = ["psql", "-Xq", os.environ["DATABASE_URL"], "-c", statements]
-    subprocess.run(command, check=True)
-
-
-def sign_up():
-    for _ in range(600):
-        try:
-            call(ADMIN_TOKEN, "/accounts", {"name": "Ann", "roles": ["collector", "specialist"]})
-            return call(ADMIN_TOKEN, "/accounts/1/token", {})[1]["token"]
-        except OSError:
-            time.sleep(0.1)
-    sys.exit("the server didn't start")
-
-
-@contextmanager
-def empty_quarry():
-    """Runs the server on an emptied database with just the bed A, and gives a member's token."""
-    psql("set client_min_messages = error; drop schema public cascade; create schema public")
-    settings = {**os.environ, "ADMIN_TOKEN": ADMIN_TOKEN}
-    server = subprocess.Popen([os.environ["PROGRAM"]], env=settings)
-    try:
-        token = sign_up()
-        call(token, "/beds", {"name": "A", "base_mm": 0, "top_mm": 10})
-        yield token
-    finally:
-        server.terminate()
-        server.wait()
-
-
-def pairs(prefix, per_slab=1):
-    rows = (f"A,{prefix}{n // per_slab},1000,{prefix}{n},{prefix}{n ^ 1}\n" for n in range(ROWS))
-    return HEADER + "".join(rows)
 
 
 def with_taxon(sheet, taxon):
@@ -82,15 +20,6 @@ def with_taxon(sheet, taxon):
 
 def names(prefix, taxon):
     return "specimen,taxon\n" + "".join(f"{prefix}{n},{taxon}\n" for n in range(ROWS))
-
-
-def send(token, what, path, sheet):
-    """A sheet that takes over 30 seconds is stopped by the server, and so fails here."""
-    started = time.monotonic()
-    status, reply = call(token, path, sheet)
-    print(f"{what}: {time.monotonic() - started:.2f} s")
-    assert status == 200, reply
-    return list(reply.values())
 
 
 def check_both_sheets(token, prefix, per_slab):
@@ -111,11 +40,12 @@ def check_taxon_column(token, prefix, per_slab):
 def check_largest_bodies(token):
     for filler, status in [("\n", 200), (",", 200), ("x", 400), ('"', 400)]:
         sheet = HEADER.ljust(2_000_000, filler)
-        assert call(token, FIELD, sheet)[0] == status
-        assert call(token, FIELD, sheet + filler)[0] == 413
+        assert request(token, "POST", FIELD, sheet)[0] == status
+        assert request(token, "POST", FIELD, sheet + filler)[0] == 413
 
     accents = "\u0301" * 499_000 + "\u0316" * 499_000
-    assert call(token, FIELD, f"{HEADER}A,{accents},1,,")[1]["problems"][0]["column"] == "slab"
+    _, reply = request(token, "POST", FIELD, f"{HEADER}A,{accents},1,,")
+    assert reply["problems"][0]["column"] == "slab"
 
 
 def check_among_quick_writes(token):
@@ -126,14 +56,15 @@ def check_among_quick_writes(token):
         number = 0
         while not sheet.done():
             number += 1
-            assert call(token, "/specimens", {"label": f"Quick {number}", "slab_id": 1})[0] == 201
+            specimen = {"label": f"Quick {number}", "slab_id": 1}
+            assert request(token, "POST", "/specimens", specimen)[0] == 201
             time.sleep(0.2)
         assert sheet.result() == [ROWS, ROWS, ROWS // 2, ROWS]
 
 
 def check_server(token):
     for name in ["Marrella", "Ottoia"]:
-        call(token, "/taxa", {"name": name, "rank": "species"})
+        call(token, "POST", "/taxa", {"name": name, "rank": "species"})
 
     print("With the statistics of a quarry that has one slab:")
     first = HEADER + "".join(f"A,First,1000,First {n},\n" for n in range(30))
@@ -152,11 +83,10 @@ def check_server(token):
     check_among_quick_writes(token)
 
     started = time.monotonic()
-    found = call(token, f"/specimens?label=rom+{SPECIMENS}")[1]["items"]
+    found = call(token, "GET", f"/specimens?label=rom+{SPECIMENS}")["items"]
     print(f"one label: {time.monotonic() - started:.3f} s")
     assert [specimen["label"] for specimen in found] == [f"ROM {SPECIMENS}"]
 
 
-if __name__ == "__main__":
-    with empty_quarry() as token:
-        check_server(token)
+with empty_quarry() as token:
+    check_server(token)

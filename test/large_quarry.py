@@ -3,44 +3,19 @@
 
 Set SPECIMENS and BEDS to try other sizes.
 """
-import json
 import os
 import random
-import shutil
-import subprocess
-import sys
 import time
-import urllib.request
 from collections import Counter, defaultdict
 from fractions import Fraction
 from math import comb, fsum
 
+from server import ADMIN_TOKEN, call, psql, running_server
+
 SPECIMENS = int(os.environ.get("SPECIMENS", 200_000))
 BEDS = int(os.environ.get("BEDS", 200))
 SAMPLE_SIZE = 300
-ADMIN_TOKEN = "the administrator's token for this script"
 RANKS = {"phylum": 12, "class": 30, "family": 80, "genus": 200, "species": 400}
-
-
-def call(method, path, body=None, token=ADMIN_TOKEN):
-    request = urllib.request.Request(
-        os.environ["URL"] + path,
-        method=method,
-        data=None if body is None else json.dumps(body).encode(),
-        headers={"Authorization": f"Bearer {token}", "Content-Type": "application/json"},
-    )
-    with urllib.request.urlopen(request, timeout=120) as reply:
-        text = reply.read()
-    return json.loads(text, parse_float=Fraction) if text.startswith(b"{") else None
-
-
-def wait_until_up():
-    for _ in range(600):
-        try:
-            return call("GET", "/healthz")
-        except OSError:
-            time.sleep(0.1)
-    sys.exit("the server didn't start")
 
 
 class Quarry:
@@ -100,14 +75,12 @@ class Quarry:
             script += ["\t".join(map(str, row)) for row in rows] + ["\\."]
             script.append(f"select setval('{table.split()[0]}_id_seq', {len(rows)});")
 
-        command = ["psql", "-Xq", "-v", "ON_ERROR_STOP=1", os.environ["DATABASE_URL"]]
-        text = "\n".join(script + ["analyze taxon, bed, slab, specimen;"])
-        subprocess.run(command, input=text, text=True, check=True, stdout=subprocess.DEVNULL)
+        psql("\n".join(script + ["analyze taxon, bed, slab, specimen;"]))
 
 
 def report(path):
     started = time.monotonic()
-    reply = call("GET", f"/reports/{path}")
+    reply = call(ADMIN_TOKEN, "GET", f"/reports/{path}")
     print(f"{path}: {time.monotonic() - started:.2f} s with its parsing")
     return reply
 
@@ -223,54 +196,42 @@ def check_conflicts(quarry, token):
     """Every pair agrees so far, so the search has to pass them all to find the last."""
     last, *_, other = next(row for row in reversed(quarry.specimens) if row[-1])
     for half, phylum in [(other, 1), (last, 2)]:
-        call("PUT", f"/specimens/{half}/identification", {"taxon_id": phylum}, token)
+        call(token, "PUT", f"/specimens/{half}/identification", {"taxon_id": phylum})
 
     started = time.monotonic()
-    found = call("GET", "/specimens?conflict=true")["items"]
+    found = call(ADMIN_TOKEN, "GET", "/specimens?conflict=true")["items"]
     print(f"one conflict: {time.monotonic() - started:.2f} s")
     assert [half["id"] for half in found] == [other, last]
 
 
-def check_server():
-    wait_until_up()
-    roles = ["collector", "specialist", "researcher"]
-    account = call("POST", "/accounts", {"name": "Ann", "roles": roles})
-    token = call("POST", f"/accounts/{account['id']}/token")["token"]
+def check_server(token):
     quarry = Quarry(random.Random(505))
     quarry.load()
 
     beds = list(range(1, BEDS + 1))
     check_reports(quarry, [[bed] for bed in beds], "")
 
-    scheme = call("POST", "/schemes", {"name": "All but the top"}, token)["id"]
+    scheme = call(token, "POST", "/schemes", {"name": "All but the top"})["id"]
     merge = {"name": "Most", "bottom_bed_id": 1, "top_bed_id": BEDS - 1}
-    call("POST", f"/schemes/{scheme}/merges", merge, token)
+    call(token, "POST", f"/schemes/{scheme}/merges", merge)
     check_reports(quarry, [beds[:-1], beds[-1:]], f"scheme_id={scheme}")
 
-    scheme = call("POST", "/schemes", {"name": "Two halves"}, token)["id"]
+    scheme = call(token, "POST", "/schemes", {"name": "Two halves"})["id"]
     runs = [beds[: BEDS // 2], beds[BEDS // 2 :]]
     for run in runs:
         merge = {"name": "Half", "bottom_bed_id": run[0], "top_bed_id": run[-1]}
-        call("POST", f"/schemes/{scheme}/merges", merge, token)
+        call(token, "POST", f"/schemes/{scheme}/merges", merge)
     check_reports(quarry, runs, f"scheme_id={scheme}")
     check_conflicts(quarry, token)
 
     # Writes have to stay quick too, although the database checks its rules on each.
     started = time.monotonic()
-    half = call("POST", "/specimens", {"label": "Part", "slab_id": 1}, token)["id"]
-    call("POST", "/specimens", {"label": "Counterpart", "slab_id": 1, "other_half_id": half}, token)
-    call("PATCH", "/slabs/1", {"volume_cm3": 77}, token)
-    call("DELETE", f"/specimens/{half}", token=token)
+    half = call(token, "POST", "/specimens", {"label": "Part", "slab_id": 1})["id"]
+    call(token, "POST", "/specimens", {"label": "Counterpart", "slab_id": 1, "other_half_id": half})
+    call(token, "PATCH", "/slabs/1", {"volume_cm3": 77})
+    call(token, "DELETE", f"/specimens/{half}")
     print(f"four writes: {time.monotonic() - started:.2f} s")
 
 
-# Nothing else checks the server at this size, so it mustn't pass by being skipped.
-if not shutil.which("psql"):
-    sys.exit("this needs psql, which comes with Postgres, on the PATH")
-
-server = subprocess.Popen([os.environ["PROGRAM"]], env={**os.environ, "ADMIN_TOKEN": ADMIN_TOKEN})
-try:
-    check_server()
-finally:
-    server.terminate()
-    server.wait()
+with running_server(["collector", "specialist", "researcher"]) as token:
+    check_server(token)

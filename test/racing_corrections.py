@@ -10,7 +10,8 @@ import time
 from concurrent.futures import ThreadPoolExecutor
 from contextlib import contextmanager
 
-from full_sheets import FIELD, HEADER, call, empty_quarry, pairs, send
+from server import call, request
+from sheets import FIELD, HEADER, empty_quarry, pairs, send
 
 
 @contextmanager
@@ -39,14 +40,15 @@ def check_race(token, column, row, path=None):
     label = row.split(",")[HEADER.split(",").index(column)]
     with ThreadPoolExecutor() as pool:
         with taxa_locked() as wait_for_reader:
-            sheet = pool.submit(call, token, FIELD, HEADER + row)
+            sheet = pool.submit(request, token, "POST", FIELD, HEADER + row)
             wait_for_reader()
             if path:
-                assert call(token, path, {"label": label}, "PATCH")[0] == 200
+                assert request(token, "PATCH", path, {"label": label})[0] == 200
             else:
-                added = call(token, "/slabs", {"label": label, "bed_id": 1, "volume_cm3": 1000})
-                path = f"/slabs/{added[1]['id']}"
-            assert call(token, path, {"label": f"Was {label}"}, "PATCH")[0] == 200
+                slab = {"label": label, "bed_id": 1, "volume_cm3": 1000}
+                added = call(token, "POST", "/slabs", slab)
+                path = f"/slabs/{added['id']}"
+            assert request(token, "PATCH", path, {"label": f"Was {label}"})[0] == 200
 
         status, reply = sheet.result()
 

@@ -8,7 +8,8 @@ import random
 import time
 from concurrent.futures import ThreadPoolExecutor
 
-from full_sheets import FIELD, HEADER, ROWS, call, empty_quarry, pairs, psql, send
+from server import call, psql, request
+from sheets import FIELD, HEADER, ROWS, empty_quarry, pairs, send
 
 MOST_SECONDS = 10
 
@@ -35,7 +36,7 @@ def check_barren_after_pairs(token, slabs):
     rows = "".join(f"A,S{n // 2 % slabs},1000,b{n},b{n ^ 1}\n" for n in range(ROWS))
     assert send(token, f"pairs on {slabs} slabs", FIELD, HEADER + rows) == [slabs, ROWS, ROWS // 2]
     assert in_time(send, token, "barren", FIELD, HEADER + barren("W")) == [ROWS, 0, 0]
-    [unit] = call(token, "/reports/abundance")[1]["units"]
+    [unit] = call(token, "GET", "/reports/abundance")["units"]
     assert (unit["volume_cm3"], unit["specimens"]) == (1000 * (slabs + ROWS), ROWS // 2)
 
 
@@ -46,7 +47,7 @@ def check_writes_beside_barren(token):
         while not sheet.done():
             number += 1
             slab = {"label": f"Quick {number}", "bed_id": 1, "volume_cm3": 1}
-            assert in_time(call, token, "/slabs", slab)[0] == 201
+            assert in_time(request, token, "POST", "/slabs", slab)[0] == 201
             time.sleep(0.5)
         assert sheet.result() == [ROWS, 0, 0]
 
