@@ -15,7 +15,8 @@ import ./spreadsheet { Row }
 import ./tuning
 
 pub fn add_routes(edit router: http.Router<Text>) {
-  router.with(http.Options { max_body: spreadsheet.max_bytes }, large => {
+  // Reading the largest sheet can take all of the usual 250 ms.
+  router.with(http.Options { max_body: spreadsheet.max_bytes, cpu: 1s }, large => {
     large.with_errors(spreadsheet.respond, sheets => {
       sheets.change("POST /sheets/field", log_sheet)
       sheets.change("POST /sheets/identifications", identify_sheet)
