@@ -1,7 +1,8 @@
 #!/usr/bin/env python3
 """Sends the built server full sheets, in the states of the database that once made them slow.
 
-Set SPECIMENS to try another size of quarry.
+Set SPECIMENS to try another size of quarry. RACING_ROWS is the size of the sheet that's sent among
+other writes, and slow/slowest_sheet.sh makes that a full one.
 """
 import os
 import time
@@ -11,6 +12,7 @@ from server import call, psql, request
 from sheets import FIELD, HEADER, ROWS, empty_quarry, pairs, send
 
 SPECIMENS = int(os.environ.get("SPECIMENS", 100_000))
+RACING_ROWS = int(os.environ.get("RACING_ROWS", ROWS // 2))
 
 
 def with_taxon(sheet, taxon):
@@ -50,7 +52,7 @@ def check_largest_bodies(token):
 
 def check_among_quick_writes(token):
     """Long labels make this about the slowest sheet, and each of these writes conflicts with it."""
-    slowest = with_taxon(pairs("é" * 28), "Ottoia")
+    slowest = with_taxon(pairs("é" * 28, count=RACING_ROWS), "Ottoia")
     with ThreadPoolExecutor() as pool:
         sheet = pool.submit(send, token, "logged among other writes", FIELD, slowest)
         number = 0
@@ -59,7 +61,7 @@ def check_among_quick_writes(token):
             specimen = {"label": f"Quick {number}", "slab_id": 1}
             assert request(token, "POST", "/specimens", specimen)[0] == 201
             time.sleep(0.2)
-        assert sheet.result() == [ROWS, ROWS, ROWS // 2, ROWS]
+        assert sheet.result() == [RACING_ROWS, RACING_ROWS, RACING_ROWS // 2, RACING_ROWS]
 
 
 def check_server(token):

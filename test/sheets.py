@@ -17,8 +17,8 @@ def empty_quarry():
         yield token
 
 
-def pairs(prefix, per_slab=1):
-    rows = (f"A,{prefix}{n // per_slab},1000,{prefix}{n},{prefix}{n ^ 1}\n" for n in range(ROWS))
+def pairs(prefix, per_slab=1, count=ROWS):
+    rows = (f"A,{prefix}{n // per_slab},1000,{prefix}{n},{prefix}{n ^ 1}\n" for n in range(count))
     return HEADER + "".join(rows)
 
 
