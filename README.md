@@ -1,48 +1,84 @@
 # Fossil diversity by bed
 
-An HTTP service on Postgres for a quarry team. Collectors log beds, slabs and specimens, and
-specialists identify them. It reports abundance per volume, ranks beds by the species expected in
-samples of one size, and shows where the community changes most sharply. Researchers can merge thin
-beds for any report. SPEC.md is the brief, and NOTES.md has the rules.
+This is an HTTP service, on Postgres, for a team that digs fossils from the beds of a shale quarry.
+Collectors log beds, slabs and specimens, and specialists identify them. The service then reports how
+abundant the fossils are in each bed, which beds are richest in species, and where the community
+changes most sharply. Researchers can merge thin beds for any report.
+
+The more rock you split from a bed, the more of its rare species you find. So a plain count of species
+makes a heavily dug bed look richer than the rest, even if it isn't. To be fair to every bed, the
+service compares them by *rarefaction*: you choose one sample size, and it works out how many species
+you'd find, on average, among that many specimens drawn at random from each bed's finds. A bed with
+fewer identified specimens than that is left unranked.
+
+SPEC.md is the brief, and NOTES.md has the rules that must always hold and the finer ones.
 
 ## Running it
-Build it with `stet build`, which writes tmp/main. It needs Postgres 14 or later, and makes its own
-tables. The database has to be in UTF-8, with a locale other than plain C, or "É" and "é" will differ.
+You need Postgres 14 or later. These commands build the server, start it on a development database,
+and wait until it's up. It makes its own tables.
 
-    export ADMIN_TOKEN=$(openssl rand -hex 16)
-    kit/bin/with-database tmp/main &
+```sh
+stet build
+export ADMIN_TOKEN=$(openssl rand -hex 16)
+kit/bin/with-database tmp/main &
+until curl -sf -o /dev/null 127.0.0.1:8080/healthz; do sleep 1; done
+```
 
-That starts a development database. To use your own, set `DATABASE_URL` and run the program by
-itself. It listens on 127.0.0.1:8080, unless you set `HOST` and `PORT`, and `HOSTS` lists the names
-that it answers to. Once it's up:
+To use your own database, set `DATABASE_URL` and run tmp/main by itself. The database has to be in
+UTF-8, with a locale other than plain C, or "É" and "é" will differ. The server listens on
+127.0.0.1:8080, unless you set `HOST` and `PORT`, and `HOSTS` lists the names that it answers to.
 
-    api() { path=$1; shift; curl -s "127.0.0.1:8080$path" -H "Authorization: Bearer $TOKEN" "$@"; echo; }
-    TOKEN=$ADMIN_TOKEN
-    api /accounts --json '{"name": "Ann", "roles": ["collector", "specialist", "researcher"]}'
-    TOKEN=$(api /accounts/1/token -X POST | cut -d '"' -f 4)
+## Comparing two beds
+Run this in the same shell, on an empty database. It makes an account, adds two beds and three species,
+logs a small sheet of finds, and compares the beds at four specimens each.
 
-    api /beds --json '{"name": "Great Marrella", "base_mm": 0, "top_mm": 40}'
-    api /slabs --json '{"label": "WQ-1", "bed_id": 1, "volume_cm3": 20000}'
-    api /specimens --json '{"label": "1a", "slab_id": 1}'
-    api /specimens --json '{"label": "1b", "slab_id": 1, "other_half_id": 1}'
-    api /taxa --json '{"name": "Marrella splendens", "rank": "species"}'
-    api /specimens/2/identification -X PUT --json '{"taxon_id": 1}'
-    api '/reports/diversity?sample_size=1'
+```sh
+api() { route=$1; shift; curl -s "127.0.0.1:8080$route" -H "Authorization: Bearer $TOKEN" "$@"; echo; }
+TOKEN=$ADMIN_TOKEN
+api /accounts --json '{"name": "Ann", "roles": ["collector", "specialist", "researcher"]}'
+TOKEN=$(api /accounts/1/token -X POST | cut -d '"' -f 4)
 
-The two halves are one specimen, so the last reply is:
+api /beds --json '{"name": "Heavily dug", "base_mm": 0, "top_mm": 40}'
+api /beds --json '{"name": "Lightly dug", "base_mm": 40, "top_mm": 90}'
+api /taxa --json '{"name": "Marrella splendens", "rank": "species"}'
+api /taxa --json '{"name": "Ottoia prolifica", "rank": "species"}'
+api /taxa --json '{"name": "Waptia fieldensis", "rank": "species"}'
 
-    {"sample_size":1,"units":[{"name":"Great Marrella","bed_ids":[1],"base_mm":0,"top_mm":40,
-    "identified":1,"vague":0,"unidentified":0,"observed_species":1,"expected_species":1.0000,
-    "rank":1}]}
+api /sheets/field --data-binary @- <<'END'
+bed,slab,volume_cm3,specimen,other_half,taxon
+Heavily dug,W1,20000,1a,1b,Marrella splendens
+Heavily dug,W1,20000,1b,,
+Heavily dug,W1,20000,2,,Marrella splendens
+Heavily dug,W1,20000,3,,Marrella splendens
+Heavily dug,W1,20000,4,,Marrella splendens
+Heavily dug,W1,20000,5,,Ottoia prolifica
+Heavily dug,W2,20000,6,,Marrella splendens
+Heavily dug,W2,20000,7,,Marrella splendens
+Heavily dug,W2,20000,8,,Marrella splendens
+Heavily dug,W2,20000,9,,Waptia fieldensis
+Heavily dug,W3,10000,,,
+Lightly dug,W4,10000,10,,Marrella splendens
+Lightly dug,W4,10000,11,,Marrella splendens
+Lightly dug,W4,10000,12,,Ottoia prolifica
+Lightly dug,W4,10000,13,,Ottoia prolifica
+END
 
-If an upgrade stops at a migration with error 23505, two stored names read the same. No record is
-lost. Find them as below, in the table that the error names, and rename or delete one through the
-older build. Then upgrade again, before anyone sends a sheet, since those are slow until it's done.
+api '/reports/diversity?sample_size=4'
+```
 
-    select array_agg(id) from slab group by name_key(label) having count(*) > 1
+In the sheet, 1a and 1b are the facing halves of one fossil, so they count once, and W3 is a barren
+slab. The last reply is this, on one line:
 
-Specimens have a `label` too. For beds and taxa write `name_key(name)`, and for schemes
-`author_id, name_key(name)`.
+```json
+{"sample_size":4,"units":[
+  {"name":"Heavily dug","bed_ids":[1],"base_mm":0,"top_mm":40,"identified":9,"vague":0,
+   "unidentified":0,"observed_species":3,"expected_species":1.8889,"rank":2},
+  {"name":"Lightly dug","bed_ids":[2],"base_mm":40,"top_mm":90,"identified":4,"vague":0,
+   "unidentified":0,"observed_species":2,"expected_species":2.0000,"rank":1}]}
+```
+
+More species were seen in the heavily dug bed, three against two. But it's nearly all Marrella, so four
+of its specimens would have only 1.8889 species on average, and it ranks below the lightly dug one.
 
 ## Records
 Every request but `GET /healthz` needs a bearer token. Anyone on the team may read anything but the
@@ -82,9 +118,8 @@ accounts, and each write takes a role. A `?` marks what may be left out.
 A season's work can be sent as a spreadsheet saves it: CSV in UTF-8, of up to 10,000 rows and
 2,000,000 bytes. A larger sheet gets 413. Row 1 names exactly its columns, in any order. Spaces at a
 cell's ends and empty rows are ignored, and a name or label refers to the record that reads the same.
-A cell with only spaces and invisible characters counts as empty.
-
-    api /sheets/field --data-binary @season.csv
+A cell with only spaces and invisible characters counts as empty. Send the file as the request's
+body, as in the example above.
 
 | Who | Route | Columns | Reply |
 |-|-|-|-|
@@ -97,11 +132,6 @@ A cell with only spaces and invisible characters counts as empty.
 - **Its `taxon` column** gives the row's specimen an existing taxon, and says nothing of the other
   half. An empty cell, or the taxon that it already has, changes nothing. A different one is a problem,
   and so is one with no specimen. `identified` counts the records that had no taxon and got one.
-
-      bed,slab,volume_cm3,specimen,other_half,taxon
-      Great Marrella,WQ-2,10000,2a,2b,Marrella splendens
-      Great Marrella,WQ-2,10000,2b,,
-
   Those records are `identified_by` the sender, who has to be a specialist too. From any other
   collector, a good sheet that would identify something gets 403, and none of it is taken.
 - **It doesn't add a record under a corrected label.** If a row would add a slab under a label that an
@@ -162,7 +192,10 @@ the server about 140 MB. A search of them all for conflicts took 2 seconds, or 7
 had two halves with different names.
 
 ## What's proved, and what's tested
-Proved, for every call that returns:
+Each proof covers every call that returns, and none rules out a panic.
+
+### Proved of the reports
+These proofs begin with the counts that were read from the database, and end with a report's rows.
 - A taxon's groups are just its parent, that one's parent, and so on to the top.
 - A fossil takes the more precise of its halves' names if they agree, or else the narrowest group
   that holds both, if there is one. It doesn't matter which half comes first.
@@ -175,7 +208,7 @@ Proved, for every call that returns:
 - Diversity and turnover give each unit's own identified and unidentified fossils, and abundance gives
   their sum.
 - A unit's `vague` is the number of its fossils that count as a group, and is never above its
-  `identified`. Picking out the groups, as the taxa above species, is only tested.
+  `identified`.
 - Expected species is within 0.00005 of the hypergeometric formula's exact value, plus about
   10⁻¹⁸ for each specimen at each rank. A sample of the whole unit gives the species that were seen.
 - A unit is unranked exactly when it has too few identified specimens. Otherwise its rank is 1 more
@@ -189,16 +222,12 @@ Proved, for every call that returns:
   name could be split between the piles, plus about 10⁻¹⁸ for each specimen and each taxon.
 - `beyond_chance` is `dissimilarity` less `by_chance`, or 0. It's never above `dissimilarity`.
 
-These proofs begin with the counts that were read from the database, and end with a report's rows.
-Reading those counts, which is where two halves become one fossil, is only tested. So is passing them
-to the proved code. No proof here rules out a panic.
-
-Before a sheet is saved, a *plan* of its changes is made from its rows and the records that they refer
-to. Finding those records and saving the plan are only tested. Proved of the plan:
+### Proved of the sheets
+Before a sheet is saved, a *plan* of its changes is made. These proofs begin with its rows and the
+records that were found for them, and end with that plan.
 - A field sheet doesn't add a slab or a specimen that's logged, pair a half that's logged as paired,
   or identify a specimen that has a taxon.
 - If it's taken, it adds no slab or specimen under a label that was found to be an earlier one.
-  Keeping and finding earlier labels are only tested.
 - If it's taken, each row's slab and specimen is already logged or is added. The row agrees with the
   records and the other rows on that slab's bed and volume, and that specimen's slab and other half.
 - It gives a specimen only a taxon that one of that specimen's own rows names. If it's taken, each row
@@ -207,40 +236,65 @@ to. Finding those records and saving the plan are only tested. Proved of the pla
   that taxon already. If it's taken, each specimen ends with the taxon that its rows give, and without
   `replace=true` no existing taxon changes.
 
-It's only tested that a field sheet does pair the halves that its rows name, that it's refused if two
-specimens name the same new half, and that it adds no slab, specimen or pair that no row gives.
-
-Checked at run time, on every write:
-- By the database: halves are paired one to one and share a bed, beds don't overlap, a scheme's
+### Checked on every write
+- The database checks that halves are paired one to one and share a bed, beds don't overlap, a scheme's
   merges run upward and don't overlap, no group contains itself, and names are unique.
-- By src/access, which alone gives out a table to write to: the caller has the role, only a
+- src/access, which alone gives out a table to write to, checks that the caller has the role, only a
   specialist sets or changes an identification, only a collector adds a specimen or changes its other
   fields, and a researcher reaches only their own schemes and merges.
 
-Only tested:
-- Reading the records, including the SQL that counts a pair once and sums the rock, and writing the
-  replies. Runs of random writes are compared with a plain model: which are accepted, the records
-  that they leave, which halves conflict, and abundance, diversity and turnover's counts under each
-  scheme.
-- Reading a sheet, finding its records and saving its plan, that a good sheet is taken, and which rows
-  are listed as bad. Random sheets are each sent twice, and compared with the plain model.
-- That in a race a sheet is taken whole or not at all, and doesn't log a corrected record again.
-- That full sheets get through in time, including runs of them in random shapes.
-- All three reports on 200,000 specimens, against exact arithmetic, or for `by_chance` a sum in
-  floats. That script needs `psql`.
-- That the two formulas are the means over all possible samples and deals, by trying every one on
-  small beds, and that the order of the records doesn't change turnover's figures.
-- That abundance lists the commonest taxa first, and none that weren't found.
-- That dissimilarity is what the best matching leaves over when some names are vague.
-- Which spellings of a name count as the same one, which text is blank, and finding a record by its
-  label.
-- That every report and list takes just its own parameters.
-- That each route asks for the right role, and that a member can't learn another's roles.
-- Tokens, retries, requests that race, and that random requests get no 500.
+### Only tested
+For the reports, only tests show that:
+- The right counts are read from the database, passed to the proved code and written in the reply. That
+  includes the SQL that counts two halves as one fossil and sums the rock.
+- The groups that `vague` counts are just the taxa above species.
+- The two formulas are the means over all possible samples and deals. The tests try every one on small
+  beds.
+- Dissimilarity is what the best matching leaves over when some names are vague, and the order of the
+  records doesn't change turnover's figures.
+- Abundance lists the commonest taxa first, and none that weren't found.
 
-The sums are in src/taxonomy, community, section, rarefaction, ranking, chance and turnover, which
-use no database. src/census reads their input, src/database has the tables, and src/access says who
-may write to each.
+For the sheets, only tests show that:
+- A sheet is read rightly, its records are found and passed to the plan along with `replace`, and the
+  plan is saved.
+- Earlier labels are kept and found.
+- A good sheet is taken, and the right rows of a bad one are listed.
+- A field sheet pairs the halves that its rows name, is refused if two specimens name the same new half,
+  and adds no slab, specimen or pair that no row gives.
+- In a race, a sheet is taken whole or not at all, and doesn't log a corrected record again.
+- Full sheets get through in time, including runs of them in random shapes.
 
-src/spreadsheet reads a sheet, src/lookup finds what it refers to, src/field_sheet and
-identification_sheet make its plan, and src/sheets saves that.
+For the rest, only tests show that:
+- Single writes are accepted or refused as they should be, and the lists show the records that they
+  leave and the halves that conflict.
+- The right spellings count as one name, the right text counts as blank, and a label finds its record.
+- Every report and list takes just its own parameters.
+- Each route asks for the right role, and a member can't learn another's roles.
+- Tokens, retries and requests that race all work, and random requests get no 500.
+
+The broadest test compares runs of random writes and sheets, and the reports that follow, with a plain
+model. Another checks all three reports on 200,000 specimens against exact arithmetic, or for
+`by_chance` a sum in floats.
+
+## Working on it
+`stet prove --thorough` checks the proofs, and `stet test --thorough --scripts` runs the tests. The
+scripts in test/ need Python 3 and `psql`. After a change to sheets, also run slow/slowest_sheet.sh,
+which sends the slowest full sheet among other writes.
+
+- The sums are in src/taxonomy, community, section, rarefaction, ranking, chance and turnover, which
+  use no database. src/census reads their input, and src/reports has their routes.
+- src/sheets takes a sheet through its stages: src/spreadsheet reads it, src/lookup finds what it refers
+  to, src/field_sheet or identification_sheet makes its plan, and src/saving saves that. src/tuning
+  keeps Postgres quick meanwhile.
+- src/database has the tables, src/name_key says how names are compared, and src/access says who may
+  write to each table.
+
+## Upgrading from an older build
+If an upgrade stops at a migration with error 23505, two stored names read the same. No record is
+lost. Find them as below, in the table that the error names, and rename or delete one through the
+older build. Then upgrade again, before anyone sends a sheet, since those are slow until it's done.
+
+    select array_agg(id) from slab group by name_key(label) having count(*) > 1
+
+Specimens have a `label` too. For beds and taxa write `name_key(name)`, and for schemes
+`author_id, name_key(name)`.
