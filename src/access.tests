@@ -47,6 +47,8 @@ fn set_up_team(name: Str) -> Customer {
   _ = created(lead.post("/specimens", counterpart.put("other_half_id", first_half).finish()))
   mistake = created(post_bed(lead, "{name} mistake", base_mm + 30, base_mm + 40))
   expect lead.delete("/beds/{mistake}").status() == 204
+  synonym = created(post_taxon(lead, "{name} synonym", :species))
+  expect lead.delete("/taxa/{synonym}").status() == 204
 
   rows = "{name} 0,{name} sheet,500,{name} e,{name} f\n{name} 0,{name} slab,500,{name} f,"
   field_sheet = "bed,slab,volume_cm3,specimen,other_half\n{rows}"
